@@ -1,0 +1,112 @@
+// Binary floats of any width up to an IEEE double's, built from integer operations.
+//
+// They follow IEEE 754: each operation rounds once, to the nearest float with ties to even, and
+// there are subnormals. An operation whose result would be infinite fails with Overflow, so there
+// are no infinities or NaNs, and zero has no sign.
+//
+// An operation first works out at least 60 bits of its exact result, and sets the lowest of them if
+// anything was left over. That "sticky" bit lies well below the 53 bits that a format can keep, so
+// these bits round just as the exact result would.
+
+pub type ExponentBits = Int where 2 <= it <= 11
+pub type FractionBits = Int where 1 <= it <= 52
+
+// As in IEEE 754, the leading 1 isn't stored, so a half has 5 exponent bits and 10 fraction bits.
+pub data Format { exponent_bits: ExponentBits, fraction_bits: FractionBits }
+
+pub data Overflow {}
+
+// The smallest double has the exponent -1126. Zero's is below that, so that it sorts first.
+const zero_exponent = -1127
+
+type Significand = Int where it == 0 or 1 << 52 <= it < 1 << 53 or -(1 << 53) < it <= -(1 << 52)
+type Exponent = Int where zero_exponent <= it <= 971
+
+// The number significand * 2^exponent. Every format uses this one layout, in which even a subnormal
+// has all 53 bits, and a narrow format leaves the lowest of them clear. So `==` compares values.
+pub type Float { pub readonly significand: Significand, pub readonly exponent: Exponent }
+  where (significand == 0) == (exponent == zero_exponent)
+
+pub const zero: Float = Float { significand: 0, exponent: zero_exponent }
+
+pub fn Float.is_zero(self) -> Bool { @significand == 0 }
+
+pub fn Float.negated(self) -> Float { Float { significand: -@significand, exponent: @exponent } }
+
+// Returns a key that orders floats by their absolute values.
+pub fn Float.magnitude_key(self) -> (Int, Int) { (@exponent, @significand.abs()) }
+
+// Returns the power of two that the float's leading bit stands for, or none for zero.
+pub fn Float.leading_power(self) -> Int? {
+  if @is_zero() { none } else { @exponent + 52 }
+}
+
+// Returns how many bits a float of this format takes on a device, with its sign.
+pub fn Format.width(self) -> Int { 1 + @exponent_bits + @fraction_bits }
+
+pub inline fn Format.add(self, a: Float, b: Float) -> Float {
+  (large, small) = if a.exponent >= b.exponent { (a, b) } else { (b, a) }
+
+  // After a shift of 62, only the sign and the sticky bit are left, so a longer one is the same.
+  gap = min(large.exponent - small.exponent, 62)
+  widened = small.significand * 512
+  sticky = Int(widened & ((1 << gap) - 1) != 0)
+  @round(large.significand * 512 + ((widened >> gap) | sticky), large.exponent - 9)
+}
+
+pub inline fn Format.subtract(self, a: Float, b: Float) -> Float { @add(a, b.negated()) }
+
+pub inline fn Format.multiply(self, a: Float, b: Float) -> Float {
+  product = i128(a.significand) * b.significand
+  sticky = Int(product & ((1 << 44) - 1) != 0)
+  @round(Int(product >> 44) | sticky, a.exponent + b.exponent + 44)
+}
+
+pub fn Format.divide(self, a: Float, b: Float) -> Float {
+  require not b.is_zero()
+
+  // This divides |a| * 2^64 by |b| * 2^2, which leaves a quotient of 62 or 63 bits.
+  (quotient, remainder) = u64(a.significand.abs()).div_wide(0, u64(b.significand.abs()) << 2)
+  magnitude = Int(quotient) | Int(remainder != 0)
+  is_negative = (a.significand < 0) != (b.significand < 0)
+  @round(if is_negative { -magnitude } else { magnitude }, a.exponent - b.exponent - 62)
+}
+
+// Rounds x * 2^scale to this format, whichever format x came from.
+pub fn Format.convert(self, x: Float, scale: Int = 0) -> Float {
+  @round(x.significand, x.exponent + scale)
+}
+
+// Rounds value * 2^exponent to this format. Every operation ends with one call of this.
+pub inline fn Format.round(self, value: Int, exponent: Int) -> Float {
+  if value == 0 { return zero }
+  max_power = (1 << (@exponent_bits - 1)) - 1
+  min_power = 1 - max_power
+
+  // Move the leading bit to bit 62. Below the normal range, each halving costs one more bit.
+  magnitude = u64(value.abs())
+  bit_count = magnitude.bit_width()
+  power = exponent + bit_count - 1
+  dropped_bits = 62 - @fraction_bits + max(min_power - power, 0)
+  if dropped_bits > 63 { return zero }
+  rounded = round_off(magnitude << (63 - bit_count), dropped_bits)
+  if rounded == 0 { return zero }
+
+  // Rounding up may have carried into bit 63.
+  carry = Int(rounded >> 63)
+  if power + carry > max_power { fail Overflow {} }
+  kept = Int(rounded >> (10 + carry))
+  Float { significand: if value < 0 { -kept } else { kept }, exponent: power + carry - 52 }
+}
+
+// Returns the multiple of 2^count that's nearest to `bits`, or the even multiple if two are.
+inline fn round_off(bits: u64, count: Int) -> u64 {
+  require bits < 1 << 63, 1 <= count <= 63
+  claim result % (1 << count) == 0
+  claim 2 * (result - bits) <= 1 << count and 2 * (bits - result) <= 1 << count
+  claim if 2 * (bits % (1 << count)) == 1 << count { (result >> count) % 2 == 0 }
+
+  mask = (u64(1) << count) - 1
+  is_odd = (bits >> count) & 1
+  (bits + (mask >> 1) + is_odd) & ~mask
+}
