@@ -8,6 +8,8 @@
 // anything was left over. That "sticky" bit lies well below the 53 bits that a format can keep, so
 // these bits round just as the exact result would.
 
+import big { Integer, Nat }
+
 pub type ExponentBits = Int where 2 <= it <= 11
 pub type FractionBits = Int where 1 <= it <= 52
 
@@ -75,6 +77,20 @@ pub fn Format.divide(self, a: Float, b: Float) -> Float {
 // Rounds x * 2^scale to this format, whichever format x came from.
 pub fn Format.convert(self, x: Float, scale: Int = 0) -> Float {
   @round(x.significand, x.exponent + scale)
+}
+
+// Rounds a fraction of any size straight to this format. Going by way of a double would round
+// twice.
+pub fn Format.round_fraction(self, numerator: Integer, denominator: Nat) -> Float {
+  require not denominator.is_zero()
+
+  // Shift one side so that the quotient has 61 or 62 bits.
+  exponent = numerator.magnitude.bit_length() - denominator.bit_length() - 61
+  dividend = numerator.magnitude.shl(max(-exponent, 0))
+  division = dividend.div_rem(denominator.shl(max(exponent, 0))) else panic("the divisor isn't 0")
+  quotient = division.quotient.to_u64() else panic("the quotient has at most 62 bits")
+  magnitude = Int(quotient) | Int(not division.remainder.is_zero())
+  @round(if numerator.negative { -magnitude } else { magnitude }, exponent)
 }
 
 // Rounds value * 2^exponent to this format. Every operation ends with one call of this.

@@ -110,3 +110,116 @@ test "a half underflows gradually" {
   expect half.round(3, -26) == double.round(1, -24)
   expect half.round(1, -25) == zero and half.round(-1, -900) == zero
 }
+
+// The plain version that follows works on exact fractions, and has no sticky bit.
+data Fraction { numerator: Integer, denominator: Nat }
+
+fn Fraction.times_power_of_two(self, power: Int) -> Fraction {
+  Fraction {
+    numerator: @numerator.shl(max(power, 0)),
+    denominator: @denominator.shl(max(-power, 0)),
+  }
+}
+
+fn fraction(numerator: Int, power: Int) -> Fraction {
+  whole = Fraction { numerator: Integer.from_int(numerator), denominator: Nat.from_u64(1) }
+  whole.times_power_of_two(power)
+}
+
+fn Float.fraction(self) -> Fraction {
+  fraction(@significand, if @is_zero() { 0 } else { @exponent })
+}
+
+fn exact_result(operation: Operation, a: Fraction, b: Fraction) -> Fraction {
+  left = a.numerator.mul(b.denominator.to_integer())
+  right = b.numerator.mul(a.denominator.to_integer())
+  denominator = a.denominator.mul(b.denominator)
+  match operation {
+    :add => Fraction { numerator: left.add(right), denominator }
+    :subtract => Fraction { numerator: left.sub(right), denominator }
+    :multiply => Fraction { numerator: a.numerator.mul(b.numerator), denominator }
+    :divide => Fraction { numerator: left.mul_int(right.sign()), denominator: right.magnitude }
+  }
+}
+
+// Finds the spacing of the format's floats around x, and rounds x to a whole number of those steps.
+fn Format.plainly_round(self, x: Fraction) -> Float? {
+  bias = Int(2).pow(@exponent_bits - 1) - 1
+  var power = x.numerator.magnitude.bit_length() - x.denominator.bit_length()
+  scaled = x.times_power_of_two(-power)
+  if scaled.numerator.magnitude.compare(scaled.denominator) < 0 { power -= 1 }
+
+  var exponent = max(power, 1 - bias) - @fraction_bits
+  steps = x.times_power_of_two(-exponent)
+  rounded = steps.numerator.div_rounded(steps.denominator.to_integer(), :half_even)
+  var significand = rounded?.to_int() else panic("a significand has at most 54 bits")
+  if significand == 0 { return zero }
+  if significand.abs() == 1 << 53 { (significand, exponent) = (significand / 2, exponent + 1) }
+  while significand.abs() < 1 << 52 { (significand, exponent) = (significand * 2, exponent - 1) }
+  if exponent + 52 > bias { none } else { Float { significand, exponent } }
+}
+
+// Reads a finite float's bits, as IEEE 754 lays them out.
+fn Format.decode(self, bits: u64) -> Float {
+  field = Int(bits >> @fraction_bits) % (1 << @exponent_bits)
+  magnitude = Int(bits % (u64(1) << @fraction_bits)) + (Int(field > 0) << @fraction_bits)
+  sign = if bits >> (@width() - 1) == 1 { -1 } else { 1 }
+  exponent = max(field, 1) - ((1 << (@exponent_bits - 1)) - 1) - @fraction_bits
+  double.plainly_round(fraction(sign * magnitude, exponent)) else panic("a double holds any float")
+}
+
+fn Format.agrees_with_plain(self, operation: Operation, a: Float, b: Float) -> Bool {
+  if operation == :divide and b.is_zero() { return true }
+  @apply(operation, a, b) == @plainly_round(exact_result(operation, a.fraction(), b.fraction()))
+}
+
+test "every operation on every pair of floats of up to 7 bits rounds once" {
+  (exponent_bits, fraction_bits) = each((2, 1), (2, 4), (3, 3), (4, 2), (5, 1))
+  format = Format { exponent_bits, fraction_bits }
+  var floats = List<Float>()
+  for bits in 0..((1 << exponent_bits) - 1) << fraction_bits {
+    floats.extend([format.decode(u64(bits)), format.decode(u64(bits)).negated()])
+  }
+
+  for operation in Operation.all {
+    for a in floats {
+      for b in floats { expect format.agrees_with_plain(operation, a, b) }
+    }
+  }
+}
+
+test "operations round once in every format" (format: Format, seed: u32) {
+  var rng = random.new(seed)
+  for _ in 0..20 {
+    near = rng.below(1 << format.exponent_bits)
+    a = format.decode(draw_bits(edit rng, format, near))
+    b = format.decode(draw_bits(edit rng, format, near))
+    for operation in Operation.all { expect format.agrees_with_plain(operation, a, b) }
+  }
+}
+
+test "converting and scaling together round once" (from: Format, to: Format, seed: u32) {
+  var rng = random.new(seed)
+  for _ in 0..20 {
+    x = from.decode(draw_bits(edit rng, from, 1 << (from.exponent_bits - 1)))
+    scale = rng.between(-(1 << to.exponent_bits), 1 << to.exponent_bits)
+    converted: Float? = to.convert(x, scale) catch _ { none }
+    expect converted == to.plainly_round(x.fraction().times_power_of_two(scale))
+  }
+}
+
+test "a fraction rounds once" (format: Format, numerator: Int, denominator: u64, power: i8) {
+  x = Fraction {
+    numerator: Integer.from_int(numerator),
+    denominator: Nat.from_u64(denominator).add(Nat.from_u64(1)),
+  }.times_power_of_two(power)
+
+  rounded: Float? = format.round_fraction(x.numerator, x.denominator) catch _ { none }
+  expect rounded == format.plainly_round(x)
+}
+
+test "a fraction that's a hair past a tie isn't taken for the tie" {
+  // As a double, 2049 + 2^-200 would be 2049, which a half rounds down to 2048.
+  x = exact_result(:add, fraction(2049, 0), fraction(1, -200))
+  expect half.round_fraction(x.numerator, x.denominator) == exactly(2050.0)
+}
