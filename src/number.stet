@@ -1,0 +1,65 @@
+// Decimal numbers, kept exactly as the user wrote them.
+import big { Integer, Nat }
+import decimal
+import system
+
+// This is far outside any float's range. Without it, 1e99999999999 would fill the memory.
+const max_exponent = 9999
+
+// The number digits / 10^places.
+pub data Number { digits: Integer, places: Size }
+
+pub table Unreadable | message: Text {
+  not_a_number       | "isn't a decimal number"
+  huge_exponent      | "has an exponent outside -9999 to 9999"
+}
+
+// Reads text such as 12, -0.5 or 1.2e-7.
+pub fn parse(text: Str) -> Number {
+  written = decimal.split(text) else fail Unreadable.not_a_number
+  if written.exponent.abs() > max_exponent { fail Unreadable.huge_exponent }
+  (significant, power) = written.significant()
+  if significant.is_empty() { return Number { digits: Integer.from_int(0), places: 0 } }
+
+  magnitude = Nat.parse_decimal(significant, system.no_limit) else panic("these are all digits")
+  whole = magnitude.mul(power_of_ten(max(power, 0)))
+  Number {
+    digits: Integer.from_sign_and_magnitude(written.is_negative, whole),
+    places: max(-power, 0),
+  }
+}
+
+pub fn power_of_ten(n: Size) -> Nat {
+  claim result.value() == big.power(10, n)
+
+  Nat.from_u64(10).pow(n)
+}
+
+// Returns the number times 10^places, which has to be enough to make it whole.
+pub fn Number.scaled(self, places: Size) -> Integer {
+  require places >= @places
+  claim @is_scaled_to(result, places)
+
+  @digits.mul(power_of_ten(places - @places).to_integer())
+}
+
+pub spec fn Number.is_scaled_to(self, whole: Integer, places: Int) -> Bool {
+  places >= @places and whole.value() == @digits.value() * big.power(10, places - @places)
+}
+
+test "a number is read exactly" {
+  expect parse("0.1") == Number { digits: Integer.from_int(1), places: 1 }
+  expect parse("-12.50e3") == Number { digits: Integer.from_int(-12_500), places: 0 }
+  expect parse("+.25E-2") == Number { digits: Integer.from_int(25), places: 4 }
+  expect parse("-0.00") == parse("0")
+  expect parse("1.00000000000000000000000001").scaled(26).text() == "100000000000000000000000001"
+}
+
+test "what isn't a number is refused" {
+  expect parse(each("", ".", "1e", "1/3", "0x10", "nan", "inf", "1,5")) fails :not_a_number
+}
+
+test "an exponent that would fill the memory is refused" {
+  expect parse("1e-9999").places == 9999
+  expect parse(each("1e10000", "1e-10000", "1e99999999999999999999999")) fails :huge_exponent
+}
