@@ -1,0 +1,60 @@
+// Gaussian elimination with partial pivoting, in the device's arithmetic.
+//
+// No operation is skipped for a zero, so the cost depends only on the size of the matrix.
+import ./float { Float }
+import ./unit { Unit }
+
+pub type Matrix = List<List<Float>>
+
+// The matrix is singular, or has become so through rounding.
+pub data ZeroPivot {}
+
+// `rows` has U on and above the diagonal, and L's multipliers below it. Its row i came from the
+// matrix's row order[i].
+pub type Factors { rows: Matrix, order: List<Size> }
+
+// Of the candidates for a pivot, it takes the largest, or the first of those if several are equal.
+pub fn factor(edit unit: Unit, take matrix: Matrix) -> Factors {
+  require matrix.all(row => row.size == matrix.size)
+
+  var rows = matrix, order: List<Size> = List.filled_by(rows.size, i => i)
+  for k in 0..rows.size {
+    offset = rows[k..].find_max_by(row => row[k].magnitude_key()) else panic("row k is there")
+    rows.swap(k, k + offset)
+    order.swap(k, k + offset)
+    if rows[k][k].is_zero() { fail ZeroPivot {} }
+    for i in k + 1..rows.size {
+      rows.edit_two(
+        i,
+        k,
+        (edit row, edit pivot_row) => eliminate(edit unit, edit row[k..], pivot_row[k..]),
+      )
+    }
+  }
+
+  Factors { rows, order }
+}
+
+// Subtracts the multiple of the pivot's row that clears row[0], and keeps the multiplier there.
+fn eliminate(edit unit: Unit, edit row: [Float], pivot_row: [Float]) {
+  require row.size == pivot_row.size, row.size > 0
+
+  multiplier = unit.divide(row[0], pivot_row[0])
+  row[0] = multiplier
+  for j in 1..row.size {
+    row[j] = unit.subtract_product(row[j], multiplier, pivot_row[j])
+  }
+}
+
+pub fn Factors.solve(self, edit unit: Unit, constants: [Float]) -> List<Float> {
+  require constants.size == @order.size
+
+  var x = @order.map(i => constants[i])
+  for i, row in @rows { x[i] = unit.subtract_dot(x[i], row[..i], x[..i]) }
+  for i, row in reverse @rows {
+    rest = unit.subtract_dot(x[i], row[i + 1..], x[i + 1..])
+    x[i] = unit.divide(rest, row[i])
+  }
+
+  x
+}

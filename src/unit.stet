@@ -1,0 +1,57 @@
+// The device's arithmetic in one format, which adds up the price of each operation that it runs.
+import ./float { Float, Format }
+
+pub type Price = Int where it >= 0
+
+// A sum of prices. It's wide enough for more operations than any run could simulate.
+pub type Cost = i128
+
+// Subtracting costs the same as adding. `convert` is for rounding a number into this format.
+pub data Prices { add: Price, multiply: Price, divide: Price, convert: Price }
+
+// A format that the device could use.
+pub data Candidate { name: Text, format: Format, prices: Prices }
+
+// An operation that overflows has still been run, so each is charged before its result is known.
+pub type Unit { format: Format, prices: Prices, pub readonly spent: Cost = 0 }
+
+pub fn Unit.new(candidate: Candidate) -> Unit {
+  Unit { format: candidate.format, prices: candidate.prices }
+}
+
+pub fn Unit.add(edit self, a: Float, b: Float) -> Float {
+  @spent += @prices.add
+  @format.add(a, b)
+}
+
+// Returns from - a * b. The product is rounded before it's subtracted, as these are two operations.
+pub inline fn Unit.subtract_product(edit self, from: Float, a: Float, b: Float) -> Float {
+  @spent += @prices.multiply
+  product = @format.multiply(a, b)
+  @spent += @prices.add
+  @format.subtract(from, product)
+}
+
+// Returns from - a · b, taking the terms from left to right.
+pub fn Unit.subtract_dot(edit self, from: Float, a: [Float], b: [Float]) -> Float {
+  require a.size == b.size
+
+  var rest = from
+  for j in 0..a.size { rest = @subtract_product(rest, a[j], b[j]) }
+  rest
+}
+
+pub fn Unit.divide(edit self, a: Float, b: Float) -> Float {
+  require not b.is_zero()
+
+  @spent += @prices.divide
+  @format.divide(a, b)
+}
+
+// Rounds each number times 2^scale into this format.
+pub fn Unit.convert(edit self, xs: [Float], scale: Int = 0) -> List<Float> {
+  xs.map(x => {
+    @spent += @prices.convert
+    @format.convert(x, scale)
+  })
+}
