@@ -55,3 +55,6 @@ pub fn Unit.convert(edit self, xs: [Float], scale: Int = 0) -> List<Float> {
     @format.convert(x, scale)
   })
 }
+
+// Charges for rounding this many inputs into the format, which the simulation does ahead of time.
+pub fn Unit.charge_for_loading(edit self, count: Size) { @spent += i128(count) * @prices.convert }

@@ -1,0 +1,159 @@
+// What the device does with one system: it factors, solves, measures the residual and corrects.
+// It never sees an exact residual, and has no say in whether an answer is good.
+import big { Integer, Nat }
+import ./exact { System }
+import ./float { Float, Format, Overflow }
+import ./lu { Factors, Matrix, ZeroPivot }
+import ./number
+import ./unit { Candidate, Cost, Unit }
+
+// A combination of precisions. Each field is a position in the list of candidates.
+pub data Mix { factor: Size, answer: Size, residual: Size }
+
+// Why the device couldn't produce another answer.
+pub type Breakdown = zero_pivot | overflow(Stage)
+
+pub table Stage | place: Str {
+  input         | "the input"
+  factorization | "the factorization"
+  substitution  | "the substitution"
+  answer        | "the answer"
+  residual      | "the residual"
+}
+
+// All the work on a system that depends on only one format. It's done once, and trials share it.
+pub type Prepared {
+  candidate: Candidate,
+  matrix: Matrix?,  // This is none if it overflows, and so is the next.
+  constants: List<Float>?,
+  factoring: Factoring,
+  factoring_cost: Cost,
+}
+
+// Each residual is scaled so that its largest entry has its leading bit at `residual_power`.
+data Factored { factors: Factors, residual_power: Int }
+type Factoring = done(Factored) | failed(Breakdown)
+
+pub fn prepare(system: System, candidate: Candidate) -> Prepared {
+  format = candidate.format
+  denominator = number.power_of_ten(system.places)
+  matrix: Matrix? = system.equations.map(
+    equation => load(format, equation.coefficients, denominator)
+  ) catch _ {
+    none
+  }
+
+  constants: List<Float>? = load(
+    format,
+    system.equations.map(equation => equation.constant),
+    denominator,
+  ) catch _ {
+    none
+  }
+
+  var unit = Unit.new(candidate)
+  unit.charge_for_loading(system.size() * system.size())
+  factoring: Factoring = if matrix is some(loaded) {
+    factor(edit unit, loaded)
+  } else {
+    :failed(:overflow(:input))
+  }
+
+  Prepared { candidate, matrix, constants, factoring, factoring_cost: unit.spent }
+}
+
+fn load(format: Format, numerators: [Integer], denominator: Nat) -> List<Float> {
+  numerators.map(numerator => format.round_fraction(numerator, denominator))
+}
+
+fn factor(edit unit: Unit, matrix: Matrix) -> Factoring {
+  factors = lu.factor(edit unit, matrix) catch e {
+    return match e {
+      ZeroPivot(_) => :failed(:zero_pivot)
+      Overflow(_) => :failed(:overflow(:factorization))
+    }
+  }
+
+  // Unscaled, a small residual would underflow in a narrow format. At the square root of the
+  // matrix's size, the residual and its correction are equally far from 1, so both have room.
+  power = matrix.filter_map(row => largest_power(row)).max() else panic("a pivot wasn't zero")
+  :done(Factored { factors, residual_power: power.floor_div(2) })
+}
+
+// Returns none if all are zero.
+fn largest_power(xs: [Float]) -> Int? { xs.max_by(x => x.exponent)?.leading_power() }
+
+// One trial's device. The names of its parts say which of the mix's formats they're in.
+pub type Device {
+  mix: Mix,
+  factor_format: read Prepared,
+  residual_format: read Prepared,
+  factor_unit: Unit,
+  answer_unit: Unit,
+  residual_unit: Unit,
+  has_residual_matrix: Bool,
+}
+
+// `prepared` has one system in each of the candidate formats.
+pub fn Device.new(prepared: [Prepared], mix: Mix) -> Device {
+  Device {
+    mix,
+    factor_format: prepared[mix.factor],
+    residual_format: prepared[mix.residual],
+    factor_unit: Unit.new(prepared[mix.factor].candidate),
+    answer_unit: Unit.new(prepared[mix.answer].candidate),
+    residual_unit: Unit.new(prepared[mix.residual].candidate),
+    has_residual_matrix: mix.residual == mix.factor,
+  }
+}
+
+// A real device has to factor the matrix itself, so every trial pays for the shared factorization.
+pub fn Device.cost(self) -> Cost {
+  @factor_format.factoring_cost + @factor_unit.spent + @answer_unit.spent + @residual_unit.spent
+}
+
+pub fn Device.first_answer(edit self) -> List<Float> {
+  if @factor_format.factoring is :failed(breakdown) { fail breakdown }
+  constants = @residual_format.constants else fail Breakdown.overflow(:input)
+  @residual_unit.charge_for_loading(constants.size)
+  @solve(constants)
+}
+
+// The result depends on nothing but `answer`.
+pub fn Device.corrected(edit self, answer: [Float]) -> List<Float> {
+  correction = @solve(@residual(answer))
+  List.filled_by(answer.size, i => @answer_unit.add(answer[i], correction[i])) catch _ {
+    fail Breakdown.overflow(:answer)
+  }
+}
+
+// Returns b - Ax, in the residual's format.
+fn Device.residual(edit self, answer: [Float]) -> List<Float> {
+  constants = @residual_format.constants else panic("the first answer came from these")
+  matrix = @residual_format.matrix else fail Breakdown.overflow(:input)
+  if not @has_residual_matrix {
+    @residual_unit.charge_for_loading(matrix.size * matrix.size)
+    @has_residual_matrix = true
+  }
+
+  {
+    x = if @mix.answer == @mix.residual { copy answer } else { @residual_unit.convert(answer) }
+    List.filled_by(x.size, i => @residual_unit.subtract_dot(constants[i], matrix[i], x))
+  } catch _ {
+    fail Breakdown.overflow(:residual)
+  }
+}
+
+// Solves with the factors, and returns the solution in the answer's format.
+fn Device.solve(edit self, constants: [Float]) -> List<Float> {
+  :done(factored) = @factor_format.factoring else panic("the first answer checked this")
+  scale = if largest_power(constants) is some(power) { factored.residual_power - power } else { 0 }
+  scaled_solution = {
+    scaled = @factor_unit.convert(constants, scale)
+    factored.factors.solve(edit @factor_unit, scaled)
+  } catch _ {
+    fail Breakdown.overflow(:substitution)
+  }
+
+  @answer_unit.convert(scaled_solution, -scale) catch _ { fail Breakdown.overflow(:answer) }
+}
