@@ -1,0 +1,62 @@
+// One combination's attempt at one system: it corrects the answer until the exact judge accepts it,
+// or until it's clear that it won't.
+import ./device { Breakdown, Device, Mix, Prepared }
+import ./exact { System, Tolerance }
+import ./float { Float }
+import ./unit { Cost }
+
+pub data Goal { tolerance: Tolerance, max_corrections: Size }
+
+pub type Outcome = solved | stalled(Stall) | broke_down(Breakdown)
+
+// A correction depends only on the answer before it, so once an answer repeats, no later one is
+// new. A residual that merely grows isn't a stall, since it may still shrink.
+pub type Stall = repeated | out_of_corrections
+
+// `answer` is the last one that the device produced, and `corrections` is how many went into it.
+pub data Trial { outcome: Outcome, answer: List<Float>?, corrections: Size, cost: Cost }
+
+// It's called solved exactly if its answer passes the exact check.
+pub spec fn Trial.is_honest(self, system: System, goal: Goal) -> Bool {
+  (@outcome is :solved) == (@answer is some(x) and system.is_solved_by(x, goal.tolerance))
+}
+
+// `prepared` has the system in each of the candidate formats.
+pub fn run(system: System, prepared: [Prepared], mix: Mix, goal: Goal) -> Trial {
+  claim result.is_honest(system, goal)
+  claim result.corrections <= goal.max_corrections
+  claim device.prepare never called
+
+  var simulated = Device.new(prepared, mix)
+  var answer = simulated.first_answer() catch breakdown {
+    return Trial {
+      outcome: :broke_down(breakdown),
+      answer: none,
+      corrections: 0,
+      cost: simulated.cost(),
+    }
+  }
+
+  var corrections: Size = 0, outcome: Outcome = :solved, earlier = Set<List<Float>>()
+  while not system.accepts(answer, goal.tolerance) {
+    if earlier.has(answer) {
+      outcome = :stalled(:repeated)
+      break
+    }
+
+    if corrections == goal.max_corrections {
+      outcome = :stalled(:out_of_corrections)
+      break
+    }
+
+    next = simulated.corrected(answer) catch breakdown {
+      outcome = :broke_down(breakdown)
+      break
+    }
+
+    earlier.add(replace(edit answer, next))
+    corrections += 1
+  }
+
+  Trial { outcome, answer, corrections, cost: simulated.cost() }
+}
