@@ -1,0 +1,98 @@
+// Words the findings for a terminal.
+import unicode
+import ./device { Mix }
+import ./search { Findings }
+import ./study { Study }
+import ./trial { Outcome }
+
+pub type Report { study: read Study, findings: read Findings }
+
+pub fn Report.new(study: Study, findings: Findings) -> Report { Report { study, findings } }
+
+// `cheapest` is the position of the mix to recommend.
+pub fn Report.summary(self, cheapest: Int?) -> Text {
+  positions = List.filled_by(@findings.mixes.size, m => m)
+  passing = positions.filter(m => @findings.solves_all(m))
+  failing = positions.filter(m => not @findings.solves_all(m))
+
+  var sections = List<Text>()
+  sections.push(@heading())
+  if not passing.is_empty() {
+    by_cost = passing.sorted_by(m => (@findings.cost(m), cheapest != m))
+    sections.push("These solve every sample:\n{@passing_table(by_cost)}")
+  }
+
+  if not failing.is_empty() {
+    sections.push("These fail on at least one sample:\n{@failing_table(failing)}")
+  }
+
+  sections.push(@recommendation(cheapest))
+  sections.join("\n")
+}
+
+fn Report.heading(self) -> Text {
+  samples = @study.samples.size.with_noun("sample")
+  mixes = @findings.mixes.size.with_noun("combination")
+  factorizations = (@study.samples.size * @study.candidates.size).with_noun("factorization")
+  "Tried {mixes} on {samples}, from {factorizations}.\n"
+}
+
+fn Report.passing_table(self, positions: [Int]) -> Text {
+  var rows = List<List<Text>>()
+  rows.push(["factor", "answer", "residual", "cost", "most corrections"])
+  for m in positions {
+    most = @findings.trials.map(row => row[m].corrections).max() else panic("there's a sample")
+    rows.push(@names(@findings.mixes[m]) + ["{@findings.cost(m)}".with_commas(), "{most}"])
+  }
+
+  unicode.format_table(rows, [:left, :left, :left, :right, :right])
+}
+
+fn Report.failing_table(self, positions: [Int]) -> Text {
+  var rows = List<List<Text>>()
+  rows.push(["factor", "answer", "residual", "solved", "failures"])
+  for m in positions {
+    solved = @findings.trials.count(row => row[m].outcome is :solved)
+    rows.push(@names(@findings.mixes[m]) + ["{solved}/{@study.samples.size}", @failures(m)])
+  }
+
+  unicode.format_table(rows, [:left, :left, :left, :right])
+}
+
+// Names the first sample with each kind of failure, as in "stalls on beam and 2 more".
+fn Report.failures(self, m: Int) -> Text {
+  var names_by_verb = Map<Text, List<Text>>()
+  for s, row in @findings.trials {
+    if failure_verb(row[m].outcome) is some(verb) {
+      names_by_verb.get_or_insert(verb, []).push(@study.samples[s].name)
+    }
+  }
+
+  names_by_verb
+    .map((verb, names) => {
+      if names.size == 1 {
+        "{verb} on {names[0]}"
+      } else {
+        "{verb} on {names[0]} and {names.size - 1} more"
+      }
+    })
+    .join("; ")
+}
+
+table failure_verb(outcome: Outcome) -> Str? {
+  :solved                   => none
+  :stalled(_)               => "stalls"
+  :broke_down(:overflow(_)) => "overflows"
+  :broke_down(:zero_pivot)  => "has a zero pivot"
+}
+
+fn Report.recommendation(self, cheapest: Int?) -> Text {
+  m = cheapest else return "No combination solves every sample.\n"
+  names = @names(@findings.mixes[m])
+  cost = "{@findings.cost(m)}".with_commas()
+  "Cheapest: factor in {names[0]}, answer in {names[1]}, residual in {names[2]}, at a cost of {cost}.\n"
+}
+
+fn Report.names(self, mix: Mix) -> List<Text> {
+  [mix.factor, mix.answer, mix.residual].map(i => @study.candidates[i].name)
+}
