@@ -3,7 +3,7 @@
 // Multiplying a whole system by a number doesn't change how its residual compares with its
 // right-hand side. So the judge clears the decimals with a power of ten, and the answer's binary
 // fractions with a power of two, and works on integers.
-import big { Integer }
+import big { Integer, Nat }
 import ./float { Float }
 import ./number { Number }
 
@@ -94,6 +94,21 @@ pub fn System.accepts(self, answer: [Float], tolerance: Number) -> Bool {
   @equations.all(equation => {
     residual(equation, answer, shift).mul(denominator).abs().compare(allowed) <= 0
   })
+}
+
+// Returns the largest miss and the largest constant, on one scale. Their ratio is what `accepts`
+// compares with the tolerance.
+pub fn System.relative_residual(self, answer: [Float]) -> (Nat, Nat) {
+  require answer.size == @size()
+
+  shift = binary_places(answer)
+  var worst = Nat.zero()
+  for equation in @equations {
+    missed = residual(equation, answer, shift).magnitude
+    if missed.compare(worst) > 0 { worst = missed }
+  }
+
+  (worst, @largest_constant().magnitude.shl(shift))
 }
 
 // Returns the largest absolute value on the right-hand side.

@@ -18,6 +18,7 @@ data Options {
   files: List<cli.File>,
   tolerance: Text = "1e-6",  // the largest residual that passes, as a share of the largest constant
   max_corrections: Size = 20,  // how many corrections a trial may make
+  details: Bool,  // first list every trial, with its exact residual
 }
 
 Options is cli.Cli {
@@ -64,7 +65,11 @@ fn main() -> u8 {
 
   findings = search.run(input.samples, input.candidates, goal)
   cheapest = findings.cheapest(input.candidates)
-  io.with_stdout(add => add(Report.new(input, findings).summary(cheapest))) catch e {
+  report = Report.new(input, findings)
+  io.with_stdout(add => {
+    if options.details { add("{report.details()}\n") }
+    add(report.summary(cheapest))
+  }) catch e {
     return report_error(3, "the output is incomplete: {e}")
   }
 

@@ -78,6 +78,26 @@ test "if nothing solves every sample, each kind of failure is listed" with scena
   })
 }
 
+test "--details lists each trial's outcome and exact residual" with scenarios {
+  // A half's third is 1365 / 4096, which misses by 2^-12. After a correction, it misses by 2^-24.
+  expected = """
+    sample  factor  answer  residual  cost  corrections  misses by  outcome
+    third   half    half    half        23            1     2.5e-4  stalled: the answer repeats
+    third   half    half    single      41            1     2.5e-4  stalled: the answer repeats
+    third   half    single  single      50            1     6.0e-8  solved
+    third   single  single  single     500            0     3.0e-8  solved
+
+    Tried
+    """
+  with_tool(() => {
+    expect run_command("formats third --details").stdout.starts_with(expected)
+    expect run_command("formats third --details -n 0").stdout
+      .contains("2.5e-4  stalled: out of corrections\n")
+    broken = run_command("--details", input: "{formats}\nsystem a\n1e9 = 1\nsystem b\n0 = 1").stdout
+    expect broken.contains("-  overflow in the input\n") and broken.contains("-  zero pivot\n")
+  })
+}
+
 test "a mistake in the input or the options exits with 2" with scenarios {
   with_tool(() => {
     expect run_command("x") == refusal("\"x\": no such file or folder")

@@ -47,6 +47,37 @@ pub spec fn Number.is_scaled_to(self, whole: Integer, places: Int) -> Bool {
   places >= @places and whole.value() == @digits.value() * big.power(10, places - @places)
 }
 
+// Writes a ratio with two digits, as in 3.1e-7. It rounds up, so that a residual never looks
+// smaller than it is.
+pub fn ratio_text(numerator: Nat, denominator: Nat) -> Text {
+  require numerator.is_zero() or not denominator.is_zero()
+
+  if numerator.is_zero() { return "0" }
+
+  // With this power for its last digit, the quotient is above 10 and at most 1,000.
+  var power = numerator.decimal().size - denominator.decimal().size - 2
+  dividend = numerator.mul(power_of_ten(max(-power, 0)))
+  division =
+    dividend.div_rem(denominator.mul(power_of_ten(max(power, 0)))) else panic("the divisor isn't 0")
+  quotient = division.quotient.to_u64() else panic("the quotient is at most 1,000")
+  var digits = Int(quotient) + Int(not division.remainder.is_zero())
+  while digits >= 100 { (digits, power) = (digits.ceil_div(10), power + 1) }
+  "{digits / 10}.{digits % 10}e{power + 1}"
+}
+
+test "a ratio is rounded up to two digits" {
+  (numerator, denominator, expected) = each(
+    (0, 0, "0"),
+    (1, 1_000_000, "1.0e-6"),
+    (1_000_001, 1_000_000_000_000, "1.1e-6"),
+    (1, 3, "3.4e-1"),
+    (1, 999, "1.1e-3"),
+    (999, 1, "1.0e3"),
+    (990, 1, "9.9e2"),
+  )
+  expect ratio_text(Nat.from_u64(u64(numerator)), Nat.from_u64(u64(denominator))) == expected
+}
+
 test "a number is read exactly" {
   expect parse("0.1") == Number { digits: Integer.from_int(1), places: 1 }
   expect parse("-12.50e3") == Number { digits: Integer.from_int(-12_500), places: 0 }

@@ -1,6 +1,9 @@
 // Words the findings for a terminal.
 import unicode
 import ./device { Mix }
+import ./exact { System }
+import ./float { Float }
+import ./number
 import ./search { Findings }
 import ./study { Study }
 import ./trial { Outcome }
@@ -84,6 +87,43 @@ table failure_verb(outcome: Outcome) -> Str? {
   :stalled(_)               => "stalls"
   :broke_down(:overflow(_)) => "overflows"
   :broke_down(:zero_pivot)  => "has a zero pivot"
+}
+
+// Lists every trial.
+pub fn Report.details(self) -> Text {
+  var rows = List<List<Text>>()
+  rows.push([
+    "sample", "factor", "answer", "residual", "cost", "corrections", "misses by", "outcome",
+  ])
+  for s, sample in @study.samples {
+    for m, attempt in @findings.trials[s] {
+      var row = List<Text>()
+      row.push(sample.name)
+      row.append(@names(@findings.mixes[m]))
+      row.push("{attempt.cost}".with_commas())
+      row.push("{attempt.corrections}")
+      row.push(if attempt.answer is some(answer) { residual_text(sample, answer) } else { "-" })
+      row.push(outcome_text(attempt.outcome))
+      rows.push(row)
+    }
+  }
+
+  unicode.format_table(rows, [:left, :left, :left, :left, :right, :right, :right])
+}
+
+fn residual_text(sample: System, answer: [Float]) -> Text {
+  (miss, constant) = sample.relative_residual(answer)
+  number.ratio_text(miss, constant)
+}
+
+fn outcome_text(outcome: Outcome) -> Text {
+  match outcome {
+    :solved => "solved"
+    :stalled(:repeated) => "stalled: the answer repeats"
+    :stalled(:out_of_corrections) => "stalled: out of corrections"
+    :broke_down(:overflow(stage)) => "overflow in {stage.place}"
+    :broke_down(:zero_pivot) => "zero pivot"
+  }
 }
 
 fn Report.recommendation(self, cheapest: Int?) -> Text {
