@@ -19,6 +19,7 @@ data Options {
   tolerance: Text = "1e-6",  // the largest residual that passes, as a share of the largest constant
   max_corrections: Size = 20,  // how many corrections a trial may make
   details: Bool,  // first list every trial, with its exact residual
+  answers: Bool,  // also print the recommended combination's answers, exactly
 }
 
 Options is cli.Cli {
@@ -69,6 +70,7 @@ fn main() -> u8 {
   io.with_stdout(add => {
     if options.details { add("{report.details()}\n") }
     add(report.summary(cheapest))
+    if options.answers and cheapest is some(m) { add(report.answers(m)) }
   }) catch e {
     return report_error(3, "the output is incomplete: {e}")
   }

@@ -98,6 +98,14 @@ test "--details lists each trial's outcome and exact residual" with scenarios {
   })
 }
 
+test "--answers prints the recommended combination's answers, if there is one" with scenarios {
+  with_tool(() => {
+    expect run_command("formats third --answers").stdout
+      .ends_with("of 50.\n\nthird misses by 6.0e-8:\n  x1 = 0.333333313465118408203125\n")
+    expect run_command("formats third --answers -t 0") == run_command("formats third -t 0")
+  })
+}
+
 test "a mistake in the input or the options exits with 2" with scenarios {
   with_tool(() => {
     expect run_command("x") == refusal("\"x\": no such file or folder")

@@ -47,6 +47,17 @@ pub spec fn Number.is_scaled_to(self, whole: Integer, places: Int) -> Bool {
   places >= @places and whole.value() == @digits.value() * big.power(10, places - @places)
 }
 
+// Writes significand * 2^exponent in full. A decimal can always do that, since 2^-n is 5^n / 10^n.
+pub fn binary_text(significand: Int, exponent: Int) -> Text {
+  places = max(-exponent, 0)
+  whole = Integer.from_int(significand).magnitude.shl(max(exponent, 0))
+  digits = whole.mul(Nat.from_u64(5).pow(places)).decimal().pad_start(places + 1, '0')
+  sign = if significand < 0 { "-" } else { "" }
+  point = digits.size - places
+  if places == 0 { return "{sign}{digits}" }
+  "{sign}{digits[..point]}.{digits[point..]}".without_trailing_zeros()
+}
+
 // Writes a ratio with two digits, as in 3.1e-7. It rounds up, so that a residual never looks
 // smaller than it is.
 pub fn ratio_text(numerator: Nat, denominator: Nat) -> Text {
@@ -63,6 +74,20 @@ pub fn ratio_text(numerator: Nat, denominator: Nat) -> Text {
   var digits = Int(quotient) + Int(not division.remainder.is_zero())
   while digits >= 100 { (digits, power) = (digits.ceil_div(10), power + 1) }
   "{digits / 10}.{digits % 10}e{power + 1}"
+}
+
+test "a binary number is written with all its digits" {
+  expect binary_text(1365, -12) == "0.333251953125"
+  expect binary_text(-5, 2) == "-20"
+    and binary_text(80, -3) == "10"
+    and binary_text(0, -1127) == "0"
+}
+
+test "what's written reads back as the same number" (significand: Int, exponent: i8) {
+  places = max(-Int(exponent), 0)
+  read_back = parse(binary_text(significand, exponent)).scaled(places).shl(places)
+  whole = Integer.from_int(significand).shl(max(Int(exponent), 0))
+  expect read_back == whole.mul(power_of_ten(places).to_integer())
 }
 
 test "a ratio is rounded up to two digits" {

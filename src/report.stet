@@ -111,6 +111,20 @@ pub fn Report.details(self) -> Text {
   unicode.format_table(rows, [:left, :left, :left, :left, :right, :right, :right])
 }
 
+// Lists one mix's answer to each sample. It has to have solved them all.
+pub fn Report.answers(self, m: Int) -> Text {
+  var text = ""
+  for s, sample in @study.samples {
+    answer = @findings.trials[s][m].answer else panic("a solved trial has an answer")
+    text.add("\n{sample.name} misses by {residual_text(sample, answer)}:\n")
+    for j, x in answer {
+      text.add("  x{j + 1} = {number.binary_text(x.significand, x.exponent)}\n")
+    }
+  }
+
+  text
+}
+
 fn residual_text(sample: System, answer: [Float]) -> Text {
   (miss, constant) = sample.relative_residual(answer)
   number.ratio_text(miss, constant)
