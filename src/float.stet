@@ -9,6 +9,7 @@
 // these bits round just as the exact result would.
 
 import big { Integer, Nat }
+import hint
 
 pub type ExponentBits = Int where 2 <= it <= 11
 pub type FractionBits = Int where 1 <= it <= 52
@@ -21,13 +22,14 @@ pub data Overflow {}
 // The smallest double has the exponent -1126. Zero's is below that, so that it sorts first.
 const zero_exponent = -1127
 
-type Significand = Int where it == 0 or 1 << 52 <= it < 1 << 53 or -(1 << 53) < it <= -(1 << 52)
+type Significand = Int where -(1 << 53) < it < 1 << 53
 type Exponent = Int where zero_exponent <= it <= 971
 
 // The number significand * 2^exponent. Every format uses this one layout, in which even a subnormal
 // has all 53 bits, and a narrow format leaves the lowest of them clear. So `==` compares values.
 pub type Float { pub readonly significand: Significand, pub readonly exponent: Exponent }
-  where (significand == 0) == (exponent == zero_exponent)
+  claim (@significand == 0) == (@exponent == zero_exponent)
+  claim @significand == 0 or @significand.abs() >= 1 << 52
 
 pub const zero: Float = Float { significand: 0, exponent: zero_exponent }
 
@@ -95,29 +97,49 @@ pub fn Format.round_fraction(self, numerator: Integer, denominator: Nat) -> Floa
 
 // Rounds value * 2^exponent to this format. Every operation ends with one call of this.
 pub inline fn Format.round(self, value: Int, exponent: Int) -> Float {
+  require value > Int.min_value()
+
   if value == 0 { return zero }
   max_power = (1 << (@exponent_bits - 1)) - 1
   min_power = 1 - max_power
 
-  // Move the leading bit to bit 62. Below the normal range, each halving costs one more bit.
   magnitude = u64(value.abs())
   bit_count = magnitude.bit_width()
   power = exponent + bit_count - 1
-  dropped_bits = 62 - @fraction_bits + max(min_power - power, 0)
-  if dropped_bits > 63 { return zero }
-  rounded = round_off(magnitude << (63 - bit_count), dropped_bits)
-  if rounded == 0 { return zero }
+  aligned = align(magnitude, bit_count)
+  rounded = if power >= min_power {
+    round_off(aligned, 62 - @fraction_bits)
+  } else {
+    // Below the normal range, each halving costs one more bit.
+    hint.cold_path()
+    if power < min_power - @fraction_bits - 1 { return zero }
+    subnormal = round_off(aligned, 62 - @fraction_bits + (min_power - power))
+    if subnormal == 0 { return zero }
+    subnormal
+  }
 
-  // Rounding up may have carried into bit 63.
+  // Rounding up may have carried into bit 63. The sign is multiplied in, since a branch on it
+  // couldn't be predicted.
   carry = Int(rounded >> 63)
   if power + carry > max_power { fail Overflow {} }
-  kept = Int(rounded >> (10 + carry))
-  Float { significand: if value < 0 { -kept } else { kept }, exponent: power + carry - 52 }
+  kept = Int(rounded >> 10) - (carry << 52)
+  Float { significand: kept * ((value >> 63) | 1), exponent: power + carry - 52 }
+}
+
+// Moves the leading bit to bit 62. The claim shows that the shift, which isn't checked, loses
+// nothing.
+inline fn align(magnitude: u64, bit_count: Int) -> u64 {
+  require 0 < magnitude < 1 << 63, bit_count == magnitude.bit_width()
+  claim 1 << 62 <= result < 1 << 63 and result >> (63 - bit_count) == magnitude
+
+  magnitude <<% (63 - bit_count)
 }
 
 // Returns the multiple of 2^count that's nearest to `bits`, or the even multiple if two are.
 inline fn round_off(bits: u64, count: Int) -> u64 {
   require bits < 1 << 63, 1 <= count <= 63
+  claim result <= 1 << 63
+    and if bits >= 1 << 62 { result >= 1 << 62 or result == 0 and count == 63 }
   claim result % (1 << count) == 0
   claim 2 * (result - bits) <= 1 << count and 2 * (bits - result) <= 1 << count
   claim if 2 * (bits % (1 << count)) == 1 << count { (result >> count) % 2 == 0 }
