@@ -1,0 +1,205 @@
+#!/usr/bin/env python3
+"""Compares the built program, $PROGRAM, with a plain model on random studies.
+
+The model follows README.md and NOTES.md. It works on exact fractions, rounds after each operation,
+and factors afresh for every trial. Every row of --details, the recommendation and its answers have
+to match exactly.
+"""
+import itertools
+import math
+import os
+import random
+import subprocess
+from collections import Counter, namedtuple
+from fractions import Fraction
+
+Format = namedtuple("Format", "name exponent fraction add multiply divide convert")
+TWO = Fraction(2)
+
+
+class Breakdown(Exception):
+    pass
+
+
+def leading_power(x):
+    power = x.numerator.bit_length() - x.denominator.bit_length()
+    return power if abs(x) >= TWO**power else power - 1
+
+
+class Trial:
+    def __init__(self, matrix, constants, mix, tolerance, max_corrections):
+        self.cost, self.corrections, self.answer = 0, 0, None
+        self.matrix, self.constants = matrix, constants
+        self.narrow, self.kept, self.wide = mix
+        try:
+            self.outcome = self.refine(tolerance, max_corrections)
+        except Breakdown as breakdown:
+            self.outcome = str(breakdown)
+
+    def run(self, form, operation, exact):
+        self.cost += getattr(form, operation)
+        if exact == 0:
+            return exact
+        bias = 2 ** (form.exponent - 1) - 1
+        step = TWO ** (max(leading_power(exact), 1 - bias) - form.fraction)
+        rounded = round(exact / step) * step  # Python rounds a tie to even.
+        if abs(rounded) >= 2 ** (bias + 1):
+            raise Breakdown(f"overflow in the {self.stage}")
+        return rounded
+
+    def convert(self, form, xs, scale=0):
+        return [self.run(form, "convert", x * TWO**scale) for x in xs]
+
+    def subtract_products(self, form, start, left, right):
+        for a, b in zip(left, right):
+            start = self.run(form, "add", start - self.run(form, "multiply", a * b))
+        return start
+
+    def miss(self):
+        worst = max(
+            abs(b - sum(a * x for a, x in zip(row, self.answer)))
+            for row, b in zip(self.matrix, self.constants)
+        )
+        return worst and worst / max(map(abs, self.constants))
+
+    def factor(self):
+        self.stage = "input"
+        rows = [self.convert(self.narrow, row) for row in self.matrix]
+        self.narrow_matrix = [list(row) for row in rows]
+        self.stage = "factorization"
+        size = len(rows)
+        order = list(range(size))
+        for k in range(size):
+            best = max(range(k, size), key=lambda i: abs(rows[i][k]))
+            rows[k], rows[best], order[k], order[best] = rows[best], rows[k], order[best], order[k]
+            if rows[k][k] == 0:
+                raise Breakdown("zero pivot")
+            for row in rows[k + 1 :]:
+                row[k] = self.run(self.narrow, "divide", row[k] / rows[k][k])
+                for j in range(k + 1, size):
+                    row[j] = self.subtract_products(self.narrow, row[j], [row[k]], [rows[k][j]])
+        self.rows, self.order = rows, order
+
+    def solve(self, residual):
+        target = leading_power(max(abs(a) for row in self.narrow_matrix for a in row)) // 2
+        scale = target - leading_power(max(map(abs, residual))) if any(residual) else 0
+        self.stage = "substitution"
+        x = self.convert(self.narrow, [residual[i] for i in self.order], scale)
+        for i, row in enumerate(self.rows):
+            x[i] = self.subtract_products(self.narrow, x[i], row[:i], x[:i])
+        for i, row in reversed(list(enumerate(self.rows))):
+            rest = self.subtract_products(self.narrow, x[i], row[i + 1 :], x[i + 1 :])
+            x[i] = self.run(self.narrow, "divide", rest / row[i])
+        self.stage = "answer"
+        return self.convert(self.kept, x, -scale)
+
+    def refine(self, tolerance, max_corrections):
+        self.factor()
+        self.stage = "input"
+        constants = self.convert(self.wide, self.constants)
+        matrix = self.narrow_matrix if self.wide == self.narrow else None
+        self.answer, earlier = self.solve(constants), []
+        while self.miss() > tolerance:
+            if self.answer in earlier:
+                return "stalled: the answer repeats"
+            if self.corrections == max_corrections:
+                return "stalled: out of corrections"
+            earlier.append(self.answer)
+            self.stage = "input"
+            matrix = matrix or [self.convert(self.wide, row) for row in self.matrix]
+            self.stage = "residual"
+            x = self.answer if self.wide == self.kept else self.convert(self.wide, self.answer)
+            residual = [self.subtract_products(self.wide, b, a, x) for a, b in zip(matrix, constants)]
+            change = self.solve(residual)
+            self.answer = [self.run(self.kept, "add", a + b) for a, b in zip(self.answer, change)]
+            self.corrections += 1
+        return "solved"
+
+
+def rounded_up(ratio):
+    if ratio == 0:
+        return ratio
+    step = Fraction(10) ** (leading_power(ratio) * 3 // 10 - 9)
+    while math.ceil(ratio / step) >= 100:
+        step *= 10
+    return math.ceil(ratio / step) * step
+
+
+def draw_system(rng):
+    size, power = rng.randint(1, 5), rng.choice([0, 0, 0, 0, 0, -6, -3, 2, 4, 4, 37, -310])
+    digits = rng.choice([1, 3, 20])
+    largest = 6 * 10**digits  # With a power of 4, that's just inside a half's range.
+    draw = lambda power: f"{rng.randint(-largest, largest)}e{power - digits}"
+    constant_power = power + rng.choice([0, 0, 0, -4, 1, 2, 4])
+    rows = [[draw(power) for _ in range(size)] + [draw(constant_power)] for _ in range(size)]
+    if size > 1 and rng.random() < 0.3:  # Make it singular, or nearly so.
+        rows[1][:-1] = [a.replace("e", f".0{rng.randint(0, 9)}e") for a in rows[0][:-1]]
+    return rows
+
+
+def check_study(rng, outcomes):
+    widths = [(8, 7), (5, 10), (8, 23), (11, 52), (4, 3), (rng.randint(2, 11), rng.randint(1, 52))]
+    formats = [
+        Format(f"f{i}", *width, *(rng.randint(0, width[1] ** 2) for _ in range(4)))
+        for i, width in enumerate(rng.sample(widths, rng.randint(1, 4)))
+    ]
+    systems = [draw_system(rng) for _ in range(rng.randint(1, 3))]
+    tolerance, limit = rng.choice(["0", "0.1", "1e-3", "1e-6", "1e-12"]), rng.choice([0, 2, 12])
+    text = "".join(
+        f"format {f.name} " + " ".join(f"{key}={getattr(f, key)}" for key in f._fields[1:]) + "\n"
+        for f in formats
+    )
+    for s, rows in enumerate(systems):
+        text += f"system s{s}\n" + "".join(f"{' '.join(row[:-1])} = {row[-1]}\n" for row in rows)
+    command = [os.environ["PROGRAM"], "--details", "--answers", "-t", tolerance, "-n", str(limit)]
+    done = subprocess.run(command, input=text, capture_output=True, text=True)
+    lines = done.stdout.splitlines()
+
+    def expect(got, wanted):
+        assert got == wanted, f"got {got}, wanted {wanted}, from {command} on\n{text}{done.stderr}"
+
+    mixes = itertools.product(formats, repeat=3)
+    trials = {mix: [] for mix in mixes if mix[0].fraction <= mix[1].fraction <= mix[2].fraction}
+    details = iter(lines[1:])
+    for s, rows in enumerate(systems):
+        matrix = [[Fraction(a) for a in row[:-1]] for row in rows]
+        constants = [Fraction(row[-1]) for row in rows]
+        for mix in trials:
+            trial = Trial(matrix, constants, mix, Fraction(tolerance), limit)
+            trials[mix].append(trial)
+            outcomes[trial.outcome] += 1
+            *names, cost, corrections, miss, outcome = next(details).split(None, 7)
+            expect(names, [f"s{s}"] + [f.name for f in mix])
+            expect((outcome, int(corrections)), (trial.outcome, trial.corrections))
+            expect(None if miss == "-" else Fraction(miss), trial.answer and rounded_up(trial.miss()))
+            if outcome != "overflow in the input":  # The program charges for a matrix as a whole.
+                expect(cost, f"{trial.cost:,}")
+    expect(next(details), "")
+
+    passing = [mix for mix in trials if all(trial.outcome == "solved" for trial in trials[mix])]
+    expect(done.returncode, 0 if passing else 1)
+    if not passing:
+        return expect(lines[-1], "No combination solves every sample.")
+    outcomes["recommended"] += 1
+    total = lambda mix: sum(trial.cost for trial in trials[mix])
+    best = min(passing, key=lambda mix: (total(mix), sum(f.exponent + f.fraction for f in mix)))
+    sentence = "Cheapest: factor in {}, answer in {}, residual in {}, at a cost of {:,}."
+    expect(
+        [line for line in lines if line.startswith("Cheapest")],
+        [sentence.format(*(f.name for f in best), total(best))],
+    )
+    expect(
+        [Fraction(line.split()[2]) for line in lines if line.startswith("  x")],
+        [x for trial in trials[best] for x in trial.answer],
+    )
+
+
+def main():
+    rng, outcomes = random.Random(1), Counter()
+    for _ in range(int(os.environ.get("STUDIES", 250))):
+        check_study(rng, outcomes)
+    print(dict(outcomes))
+    assert len(outcomes) == 10, "the studies should reach every outcome, and a recommendation"
+
+
+main()
