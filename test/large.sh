@@ -1,0 +1,41 @@
+#!/bin/sh
+# Runs the built program, $PROGRAM, on a study that's large in each direction in turn.
+set -eu
+device=$(dirname "$0")/../examples/device.txt
+
+# Prints $1 systems of $2 equations. Their diagonals are large, so doubles can solve them all.
+systems() {
+  awk -v count="$1" -v size="$2" 'BEGIN {
+    for (s = 0; s < count; s++) {
+      print "system s" s
+      for (i = 0; i < size; i++) {
+        for (j = 0; j < size; j++) printf "%.6f ", rand() - 0.5 + (i == j ? size : 0)
+        printf "= %.6f\n", rand() + 0.1
+      }
+    }
+  }'
+}
+
+# Takes the start of the report's first line, and then the program's arguments.
+expect_recommendation() {
+  heading=$1
+  shift
+  "$PROGRAM" --tolerance 1e-12 "$@" > out
+  grep -q "^$heading" out
+  grep -q '^Cheapest: ' out
+}
+
+systems 5000 8 > many
+expect_recommendation 'Tried 20 combinations on 5,000 samples' "$device" many
+
+systems 1 300 > wide
+expect_recommendation 'Tried 20 combinations on 1 sample' "$device" wide
+
+for bits in $(seq 1 52); do
+  echo "format f$bits exponent=8 fraction=$bits add=$bits multiply=$bits divide=$bits convert=1"
+done > every_width
+systems 3 8 > few
+expect_recommendation 'Tried 24,804 combinations on 3 samples' every_width few
+
+printf 'system extremes\n1e300 1e-9999 = 1e300\n1e-9999 1e300 = 3e299\n' > extremes
+expect_recommendation 'Tried 20 combinations on 1 sample' "$device" extremes
