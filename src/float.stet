@@ -9,7 +9,6 @@
 // these bits round just as the exact result would.
 
 import big { Integer, Nat }
-import hint
 
 pub type ExponentBits = Int where 2 <= it <= 11
 pub type FractionBits = Int where 1 <= it <= 52
@@ -111,7 +110,6 @@ pub inline fn Format.round(self, value: Int, exponent: Int) -> Float {
     round_off(aligned, 62 - @fraction_bits)
   } else {
     // Below the normal range, each halving costs one more bit.
-    hint.cold_path()
     if power < min_power - @fraction_bits - 1 { return zero }
     subnormal = round_off(aligned, 62 - @fraction_bits + (min_power - power))
     if subnormal == 0 { return zero }
