@@ -37,19 +37,8 @@ type Factoring = done(Factored) | failed(Breakdown)
 pub fn prepare(system: System, candidate: Candidate) -> Prepared {
   format = candidate.format
   denominator = number.power_of_ten(system.places)
-  matrix: Matrix? = system.equations.map(
-    equation => load(format, equation.coefficients, denominator)
-  ) catch _ {
-    none
-  }
-
-  constants: List<Float>? = load(
-    format,
-    system.equations.map(equation => equation.constant),
-    denominator,
-  ) catch _ {
-    none
-  }
+  matrix = load_matrix(format, system, denominator)
+  constants = load(format, system.equations.map(equation => equation.constant), denominator)
 
   var unit = Unit.new(candidate)
   unit.charge_for_loading(system.size() * system.size())
@@ -62,8 +51,18 @@ pub fn prepare(system: System, candidate: Candidate) -> Prepared {
   Prepared { candidate, matrix, constants, factoring, factoring_cost: unit.spent }
 }
 
-fn load(format: Format, numerators: [Integer], denominator: Nat) -> List<Float> {
-  numerators.map(numerator => format.round_fraction(numerator, denominator))
+fn load_matrix(format: Format, system: System, denominator: Nat) -> Matrix? {
+  var rows: Matrix = []
+  for equation in system.equations {
+    rows.push(try load(format, equation.coefficients, denominator))
+  }
+
+  rows
+}
+
+// Returns none if a number overflows.
+fn load(format: Format, numerators: [Integer], denominator: Nat) -> List<Float>? {
+  numerators.map(numerator => format.round_fraction(numerator, denominator)) catch _ { none }
 }
 
 fn factor(edit unit: Unit, matrix: Matrix) -> Factoring {
@@ -83,7 +82,7 @@ fn factor(edit unit: Unit, matrix: Matrix) -> Factoring {
 // Returns none if all are zero.
 fn largest_power(xs: [Float]) -> Int? { xs.max_by(x => x.exponent)?.leading_power() }
 
-// One trial's device. The names of its parts say which of the mix's formats they're in.
+// One trial's device. It has a unit for each of the mix's formats, and borrows the shared work.
 pub type Device {
   mix: Mix,
   factor_format: read Prepared,
