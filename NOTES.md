@@ -21,3 +21,23 @@
 5. A combination is charged for every operation that my device would run, including the
    factorization that the trials share.
 6. Each matrix is factored once in each format, and sharing that changes no result.
+
+## Other rules
+- A subtraction is charged as an `add`. There's no fused multiply-add, and no operation is skipped
+  for a zero. Comparing, swapping rows and choosing a scale are free.
+- Rounding a number into a format costs that format's `convert`, with any scaling included. That's
+  charged for the matrix in the factor format, for b in the residual format, and for each vector
+  that goes into or comes out of a solve.
+- The matrix is rounded to the residual format, and charged for, only once a correction needs it,
+  and not if that's the factor format too. The answer is converted for a residual only if the two
+  formats differ. Two `format` lines always count as different formats.
+- A trial that fails shows what it had spent by then. If the factor format's matrix overflows as it's
+  loaded, it's charged in full, and any other input that overflows isn't charged.
+- A tie in cost goes to the combination with the fewest bits in its three formats, and then to the
+  one whose formats come first in the input.
+- Of equal candidates for a pivot, the first is taken.
+- A residual that grows doesn't end a trial, since it may still shrink.
+- A trial keeps each of its answers to notice a repeat, so its memory grows with its corrections.
+- The tolerance is at least 0 and below 1. If b is all zeros, only an exact answer passes.
+- Each format needs all six settings. A name is one word, and no two formats or two systems share
+  one. A system can't run on from one file to the next.
