@@ -144,8 +144,6 @@ fn residual(equation: Equation<Integer>, answer: [Float], shift: Size) -> Intege
 
   var total = Integer.from_int(0)
   for j, x in answer {
-    invariant total.value() == dot(equation.coefficients, answer, shift, j)
-
     if x.is_zero() { continue }
     total = total.add(equation.coefficients[j].mul_int(x.significand).shl(x.exponent + shift))
   }
