@@ -28,7 +28,7 @@ def leading_power(x):
 
 class Trial:
     def __init__(self, matrix, constants, mix, tolerance, max_corrections):
-        self.cost, self.corrections, self.answer = 0, 0, None
+        self.cost, self.corrections, self.answer, self.too_large = 0, 0, None, None
         self.matrix, self.constants = matrix, constants
         self.narrow, self.kept, self.wide = mix
         try:
@@ -50,6 +50,15 @@ class Trial:
     def convert(self, form, xs, scale=0):
         return [self.run(form, "convert", x * TWO**scale) for x in xs]
 
+    def load(self, form, rows, what, is_charged_if_it_overflows=False):
+        self.stage, before = "input", self.cost
+        try:
+            return [self.convert(form, row) for row in rows]
+        except Breakdown:
+            count = sum(map(len, rows)) if is_charged_if_it_overflows else 0
+            self.cost, self.too_large = before + count * form.convert, what
+            raise
+
     def subtract_products(self, form, start, left, right):
         for a, b in zip(left, right):
             start = self.run(form, "add", start - self.run(form, "multiply", a * b))
@@ -63,8 +72,7 @@ class Trial:
         return worst and worst / max(map(abs, self.constants))
 
     def factor(self):
-        self.stage = "input"
-        rows = [self.convert(self.narrow, row) for row in self.matrix]
+        rows = self.load(self.narrow, self.matrix, "narrow matrix", is_charged_if_it_overflows=True)
         self.narrow_matrix = [list(row) for row in rows]
         self.stage = "factorization"
         size = len(rows)
@@ -95,8 +103,7 @@ class Trial:
 
     def refine(self, tolerance, max_corrections):
         self.factor()
-        self.stage = "input"
-        constants = self.convert(self.wide, self.constants)
+        [constants] = self.load(self.wide, [self.constants], "constants")
         matrix = self.narrow_matrix if self.wide == self.narrow else None
         self.answer, earlier = self.solve(constants), []
         while self.miss() > tolerance:
@@ -105,8 +112,7 @@ class Trial:
             if self.corrections == max_corrections:
                 return "stalled: out of corrections"
             earlier.append(self.answer)
-            self.stage = "input"
-            matrix = matrix or [self.convert(self.wide, row) for row in self.matrix]
+            matrix = matrix or self.load(self.wide, self.matrix, "wide matrix")
             self.stage = "residual"
             x = self.answer if self.wide == self.kept else self.convert(self.wide, self.answer)
             residual = [self.subtract_products(self.wide, b, a, x) for a, b in zip(matrix, constants)]
@@ -167,13 +173,12 @@ def check_study(rng, outcomes):
         for mix in trials:
             trial = Trial(matrix, constants, mix, Fraction(tolerance), limit)
             trials[mix].append(trial)
-            outcomes[trial.outcome] += 1
+            outcomes[f"too large: {trial.too_large}" if trial.too_large else trial.outcome] += 1
             *names, cost, corrections, miss, outcome = next(details).split(None, 7)
             expect(names, [f"s{s}"] + [f.name for f in mix])
             expect((outcome, int(corrections)), (trial.outcome, trial.corrections))
             expect(None if miss == "-" else Fraction(miss), trial.answer and rounded_up(trial.miss()))
-            if outcome != "overflow in the input":  # The program charges for a matrix as a whole.
-                expect(cost, f"{trial.cost:,}")
+            expect(cost, f"{trial.cost:,}")
     expect(next(details), "")
 
     passing = [mix for mix in trials if all(trial.outcome == "solved" for trial in trials[mix])]
@@ -199,7 +204,7 @@ def main():
     for _ in range(int(os.environ.get("STUDIES", 250))):
         check_study(rng, outcomes)
     print(dict(outcomes))
-    assert len(outcomes) == 10, "the studies should reach every outcome, and a recommendation"
+    assert len(outcomes) == 12, "the studies should reach every way to end, and a recommendation"
 
 
 main()
