@@ -2,13 +2,14 @@
 """Compares the built program, $PROGRAM, with a plain model on random studies.
 
 The model follows README.md and NOTES.md. It works on exact fractions, rounds after each operation,
-and factors afresh for every trial. Every row of --details, the recommendation and its answers have
-to match exactly.
+and factors afresh for every trial. Every row of --details, the summary's two tables, the
+recommendation and its answers have to match exactly.
 """
 import itertools
 import math
 import os
 import random
+import re
 import subprocess
 from collections import Counter, namedtuple
 from fractions import Fraction
@@ -131,6 +132,43 @@ def rounded_up(ratio):
     return math.ceil(ratio / step) * step
 
 
+def failures(trials):
+    verbs = {"stalled:": "stalls", "overflow": "overflows", "zero": "has a zero pivot"}
+    samples = {}
+    for s, trial in enumerate(trials):
+        if trial.outcome != "solved":
+            samples.setdefault(verbs[trial.outcome.split()[0]], []).append(s)
+    return "; ".join(
+        f"{verb} on s{first}" + (f" and {len(rest)} more" if rest else "")
+        for verb, (first, *rest) in samples.items()
+    )
+
+
+def summary(trials):
+    """Returns the lines below the summary's heading, as cells, and the mix to recommend."""
+    names = lambda mix: [f.name for f in mix]
+    total = lambda mix: sum(trial.cost for trial in trials[mix])
+    solved = lambda mix: sum(trial.outcome == "solved" for trial in trials[mix])
+    passing = sorted((mix for mix in trials if solved(mix) == len(trials[mix])), key=total)
+    failing = [mix for mix in trials if mix not in passing]
+    lines, best, verdict = [], None, "No combination solves every sample."
+    if passing:
+        best = min(passing, key=lambda mix: (total(mix), sum(f.exponent + f.fraction for f in mix)))
+        sentence = "Cheapest: factor in {}, answer in {}, residual in {}, at a cost of {:,}."
+        verdict = sentence.format(*names(best), total(best))
+        lines += [[""], ["These solve every sample:"]]
+        lines.append(["factor", "answer", "residual", "cost", "most corrections"])
+        for mix in [best] + [mix for mix in passing if mix != best]:
+            most = max(trial.corrections for trial in trials[mix])
+            lines.append(names(mix) + [f"{total(mix):,}", str(most)])
+    if failing:
+        lines += [[""], ["These fail on at least one sample:"]]
+        lines.append(["factor", "answer", "residual", "solved", "failures"])
+        for mix in failing:
+            lines.append(names(mix) + [f"{solved(mix)}/{len(trials[mix])}", failures(trials[mix])])
+    return lines + [[""], [verdict]], best
+
+
 def draw_system(rng):
     size, power = rng.randint(1, 5), rng.choice([0, 0, 0, 0, 0, -6, -3, 2, 4, 4, 37, -310])
     digits = rng.choice([1, 3, 20])
@@ -145,9 +183,12 @@ def draw_system(rng):
 
 def check_study(rng, outcomes):
     widths = [(8, 7), (5, 10), (8, 23), (11, 52), (4, 3), (rng.randint(2, 11), rng.randint(1, 52))]
+    choose, highest = rng.sample, None
+    if rng.random() < 0.25:  # Repeated widths and few prices make ties.
+        choose, highest = rng.choices, 1
     formats = [
-        Format(f"f{i}", *width, *(rng.randint(0, width[1] ** 2) for _ in range(4)))
-        for i, width in enumerate(rng.sample(widths, rng.randint(1, 4)))
+        Format(f"f{i}", *width, *(rng.randint(0, highest or width[1] ** 2) for _ in range(4)))
+        for i, width in enumerate(choose(widths, k=rng.randint(1, 4)))
     ]
     systems = [draw_system(rng) for _ in range(rng.randint(1, 3))]
     tolerance, limit = rng.choice(["0", "0.1", "1e-3", "1e-6", "1e-12"]), rng.choice([0, 2, 12])
@@ -166,7 +207,7 @@ def check_study(rng, outcomes):
 
     mixes = itertools.product(formats, repeat=3)
     trials = {mix: [] for mix in mixes if mix[0].fraction <= mix[1].fraction <= mix[2].fraction}
-    details = iter(lines[1:])
+    rest = iter(lines[1:])
     for s, rows in enumerate(systems):
         matrix = [[Fraction(a) for a in row[:-1]] for row in rows]
         constants = [Fraction(row[-1]) for row in rows]
@@ -174,29 +215,32 @@ def check_study(rng, outcomes):
             trial = Trial(matrix, constants, mix, Fraction(tolerance), limit)
             trials[mix].append(trial)
             outcomes[f"too large: {trial.too_large}" if trial.too_large else trial.outcome] += 1
-            *names, cost, corrections, miss, outcome = next(details).split(None, 7)
+            *names, cost, corrections, miss, outcome = next(rest).split(None, 7)
             expect(names, [f"s{s}"] + [f.name for f in mix])
             expect((outcome, int(corrections)), (trial.outcome, trial.corrections))
             expect(None if miss == "-" else Fraction(miss), trial.answer and rounded_up(trial.miss()))
             expect(cost, f"{trial.cost:,}")
-    expect(next(details), "")
+    expect(next(rest), "")
 
-    passing = [mix for mix in trials if all(trial.outcome == "solved" for trial in trials[mix])]
-    expect(done.returncode, 0 if passing else 1)
-    if not passing:
-        return expect(lines[-1], "No combination solves every sample.")
+    next(rest)  # This is the heading.
+    wanted_lines, best = summary(trials)
+    for cells in wanted_lines:
+        expect(re.split("  +", next(rest)), cells)
+    expect(done.returncode, 0 if best else 1)
+    if not best:
+        return expect(list(rest), [])
+
     outcomes["recommended"] += 1
-    total = lambda mix: sum(trial.cost for trial in trials[mix])
-    best = min(passing, key=lambda mix: (total(mix), sum(f.exponent + f.fraction for f in mix)))
-    sentence = "Cheapest: factor in {}, answer in {}, residual in {}, at a cost of {:,}."
-    expect(
-        [line for line in lines if line.startswith("Cheapest")],
-        [sentence.format(*(f.name for f in best), total(best))],
-    )
-    expect(
-        [Fraction(line.split()[2]) for line in lines if line.startswith("  x")],
-        [x for trial in trials[best] for x in trial.answer],
-    )
+    if wanted_lines[3][3:4] == wanted_lines[4][3:4]:
+        outcomes["tied for cheapest"] += 1
+    for s, trial in enumerate(trials[best]):
+        expect(next(rest), "")
+        name, miss = next(rest).removesuffix(":").split(" misses by ")
+        expect((name, Fraction(miss)), (f"s{s}", rounded_up(trial.miss())))
+        for j, x in enumerate(trial.answer):
+            name, value = next(rest).split(" = ")
+            expect((name, Fraction(value)), (f"  x{j + 1}", x))
+    expect(list(rest), [])
 
 
 def main():
@@ -204,7 +248,7 @@ def main():
     for _ in range(int(os.environ.get("STUDIES", 250))):
         check_study(rng, outcomes)
     print(dict(outcomes))
-    assert len(outcomes) == 12, "the studies should reach every way to end, and a recommendation"
+    assert len(outcomes) == 13, "the studies should reach every ending, a recommendation and a tie"
 
 
 main()
