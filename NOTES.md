@@ -20,7 +20,7 @@
 4. A number that's too large for its format is reported as an overflow, and is never carried on with.
 5. A combination is charged for every operation that my device would run, including the
    factorization that the trials share.
-6. Each matrix is factored once in each format, and sharing that changes no result.
+6. Each matrix is factored once in each format that can hold it, and sharing that changes no result.
 
 ## Other rules
 - A subtraction is charged as an `add`. There's no fused multiply-add, and no operation is skipped
@@ -33,6 +33,8 @@
   formats differ. Two `format` lines always count as different formats.
 - A trial that fails shows what it had spent by then. If the factor format's matrix overflows as it's
   loaded, it's charged in full, and any other input that overflows isn't charged.
+- The report counts the factorizations that were started, even if they ended at a zero pivot or an
+  overflow. A matrix that overflows as it's loaded isn't factored, so it isn't counted.
 - A tie in cost goes to the combination with the fewest bits in its three formats, and then to the
   one whose formats come first in the input.
 - Of equal candidates for a pivot, the first is taken.

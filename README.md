@@ -9,7 +9,7 @@ every sample.
 Build it with `stet build`, which writes tmp/main. Then:
 
     $ tmp/main examples/device.txt examples/samples.txt
-    Tried 20 combinations on 3 samples, from 12 factorizations.
+    Tried 20 combinations on 3 samples, from 11 factorizations.
 
     These solve every sample:
     factor  answer  residual       cost  most corrections

@@ -28,6 +28,7 @@ pub type Prepared {
   constants: List<Float>?,
   factoring: Factoring,
   factoring_cost: Cost,
+  pub readonly factorizations: Size,  // A matrix that overflows as it's loaded isn't factored.
 }
 
 // Each residual is scaled so that its largest entry has its leading bit at `residual_power`.
@@ -35,20 +36,24 @@ data Factored { factors: Factors, residual_power: Int }
 type Factoring = done(Factored) | failed(Breakdown)
 
 pub fn prepare(system: System, candidate: Candidate) -> Prepared {
+  claim result.factorizations == lu.factor.calls.size
+  claim lu.factor.calls.size <= 1
+
   format = candidate.format
   denominator = number.power_of_ten(system.places)
   matrix = load_matrix(format, system, denominator)
   constants = load(format, system.equations.map(equation => equation.constant), denominator)
 
-  var unit = Unit.new(candidate)
+  var unit = Unit.new(candidate), factorizations: Size = 0
   unit.charge_for_loading(system.size() * system.size())
   factoring: Factoring = if matrix is some(loaded) {
+    factorizations += 1
     factor(edit unit, loaded)
   } else {
     :failed(:overflow(:input))
   }
 
-  Prepared { candidate, matrix, constants, factoring, factoring_cost: unit.spent }
+  Prepared { candidate, matrix, constants, factoring, factoring_cost: unit.spent, factorizations }
 }
 
 fn load_matrix(format: Format, system: System, denominator: Nat) -> Matrix? {

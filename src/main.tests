@@ -64,7 +64,7 @@ test "if nothing solves every sample, each kind of failure is listed" with scena
       7 = 1
     """
   expected = """
-    Tried 1 combination on 5 samples, from 5 factorizations.
+    Tried 1 combination on 5 samples, from 4 factorizations.
 
     These fail on at least one sample:
     factor  answer  residual  solved  failures

@@ -36,7 +36,7 @@ pub fn Report.summary(self, cheapest: Int?) -> Text {
 fn Report.heading(self) -> Text {
   samples = @study.samples.size.with_noun("sample")
   mixes = @findings.mixes.size.with_noun("combination")
-  factorizations = (@study.samples.size * @study.candidates.size).with_noun("factorization")
+  factorizations = @findings.factorizations.with_noun("factorization")
   "Tried {mixes} on {samples}, from {factorizations}.\n"
 }
 

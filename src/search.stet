@@ -1,12 +1,13 @@
 // Tries every combination of precisions on every sample, and picks the cheapest that solves all.
 import parallel
-import ./device { Mix }
+import ./device { Mix, Prepared }
 import ./exact { System }
+import ./lu
 import ./trial { Goal, Trial }
 import ./unit { Candidate, Cost }
 
 // trials[s][m] is what mixes[m] did with sample s.
-pub data Findings { mixes: List<Mix>, trials: List<List<Trial>> }
+pub data Findings { mixes: List<Mix>, trials: List<List<Trial>>, factorizations: Int }
   where trials.all(row => row.size == mixes.size)
 
 pub fn run(samples: [System], candidates: [Candidate], goal: Goal) -> Findings {
@@ -15,9 +16,15 @@ pub fn run(samples: [System], candidates: [Candidate], goal: Goal) -> Findings {
     every each_trial in result.trials[s] { each_trial.is_honest(sample, goal) }
   }
 
+  claim result.factorizations <= samples.size * candidates.size
+  claim never uses lu.factor except [try_sample]
+
   mixes = all_mixes(candidates)
-  trials = parallel.map(samples, sample => try_sample(sample, candidates, mixes, goal))
-  Findings { mixes, trials }
+  tried = parallel.map(samples, sample => try_sample(sample, candidates, mixes, goal))
+  factorizations = tried.sum(each_one => each_one.factorizations)
+  var trials = List<List<Trial>>()
+  for each_one in take tried { trials.push(take each_one.trials) }
+  Findings { mixes, trials, factorizations }
 }
 
 // Returns each choice of three formats whose precision doesn't fall from the factors to the answer
@@ -38,13 +45,27 @@ fn all_mixes(candidates: [Candidate]) -> List<Mix> {
   mixes
 }
 
-// Factors the sample once in each format, however many mixes there are.
-fn try_sample(sample: System, candidates: [Candidate], mixes: [Mix], goal: Goal) -> List<Trial> {
-  claim result.size == mixes.size
-  claim every each_trial in result { each_trial.is_honest(sample, goal) }
+data TriedSample { trials: List<Trial>, factorizations: Int }
 
-  prepared = parallel.map(candidates, candidate => device.prepare(sample, candidate))
-  parallel.map(mixes, mix => trial.run(sample, prepared, mix, goal))
+// Factors the sample once in each format, however many mixes there are.
+fn try_sample(sample: System, candidates: [Candidate], mixes: [Mix], goal: Goal) -> TriedSample {
+  claim prepare_all.calls.size <= 1
+  claim never uses lu.factor except [prepare_all]
+  claim result.factorizations <= candidates.size
+  claim result.trials.size == mixes.size
+  claim every each_trial in result.trials { each_trial.is_honest(sample, goal) }
+
+  prepared = prepare_all(sample, candidates)
+  TriedSample {
+    trials: parallel.map(mixes, mix => trial.run(sample, prepared, mix, goal)),
+    factorizations: prepared.sum(each_one => each_one.factorizations),
+  }
+}
+
+fn prepare_all(sample: System, candidates: [Candidate]) -> List<Prepared> {
+  claim never uses lu.factor except [device.prepare]
+
+  parallel.map(candidates, candidate => device.prepare(sample, candidate))
 }
 
 pub fn Findings.solves_all(self, m: Int) -> Bool {

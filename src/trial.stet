@@ -3,6 +3,7 @@
 import ./device { Breakdown, Device, Mix, Prepared }
 import ./exact { System, Tolerance }
 import ./float { Float }
+import ./lu
 import ./unit { Cost }
 
 pub data Goal { tolerance: Tolerance, max_corrections: Size }
@@ -25,7 +26,7 @@ pub spec fn Trial.is_honest(self, system: System, goal: Goal) -> Bool {
 pub fn run(system: System, prepared: [Prepared], mix: Mix, goal: Goal) -> Trial {
   claim result.is_honest(system, goal)
   claim result.corrections <= goal.max_corrections
-  claim device.prepare never called
+  claim device.prepare never called and lu.factor never called
 
   var simulated = Device.new(prepared, mix)
   var answer = simulated.first_answer() catch breakdown {

@@ -2,8 +2,8 @@
 """Compares the built program, $PROGRAM, with a plain model on random studies.
 
 The model follows README.md and NOTES.md. It works on exact fractions, rounds after each operation,
-and factors afresh for every trial. Every row of --details, the summary's two tables, the
-recommendation and its answers have to match exactly.
+and factors afresh for every trial. Every row of --details, every line of the summary and the
+recommended answers have to match exactly.
 """
 import itertools
 import math
@@ -222,7 +222,15 @@ def check_study(rng, outcomes):
             expect(cost, f"{trial.cost:,}")
     expect(next(rest), "")
 
-    next(rest)  # This is the heading.
+    count = lambda n, noun: f"{n:,} {noun}{'' if n == 1 else 's'}"
+    factored = {
+        (s, mix[0])
+        for mix in trials
+        for s, trial in enumerate(trials[mix])
+        if trial.too_large != "narrow matrix"
+    }
+    tried = f"{count(len(trials), 'combination')} on {count(len(systems), 'sample')}"
+    expect(next(rest), f"Tried {tried}, from {count(len(factored), 'factorization')}.")
     wanted_lines, best = summary(trials)
     for cells in wanted_lines:
         expect(re.split("  +", next(rest)), cells)

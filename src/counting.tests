@@ -1,0 +1,22 @@
+// A proof can't add up the calls that a parallel loop makes, so they're counted here. This has a
+// file of its own, since a `tested claim` slows down every test beside it.
+import ./fixtures { double, half, number_of, single, system_of }
+import ./lu
+import ./search
+import ./trial { Goal }
+import ./unit { Candidate, Prices }
+
+fn factorizations_of_awkward_samples() -> Int {
+  tested claim result == lu.factor.calls.size
+
+  in_all_three = ["3 1", "1 1e5", "1 2 1; 2 4 1", "1 40000 1; 1 -40000 1"]
+  samples = (in_all_three[..] + ["1e5 1", "1e400 1"]).map(rows => system_of(rows))
+  prices = Prices { add: 1, multiply: 1, divide: 1, convert: 1 }
+  candidates = [half, single, double].map(format => Candidate { name: "any", format, prices })
+  goal = Goal { tolerance: number_of("1e-9"), max_corrections: 20 }
+  search.run(samples, candidates, goal).factorizations
+}
+
+test "a factorization that fails is counted, and a matrix that doesn't load isn't" {
+  expect factorizations_of_awkward_samples() == 4 * 3 + 2
+}
