@@ -75,7 +75,8 @@ Proved:
   is proved to be exact for the decimals that were read.
 - The recommended combination has such an answer to every sample. No tested combination that solves
   them all has a lower total cost, and there's a recommendation whenever one of them does.
-- A trial makes no more corrections than you allow.
+- A trial runs no more corrections than you allow, and reports how many it ran, leaving out one that
+  broke down. It says that they ran out only if it made them all.
 - The step that drops a result's extra bits picks the nearest value, with ties to even.
 
 Only tested:

@@ -26,6 +26,21 @@ pub spec fn Trial.is_honest(self, system: System, goal: Goal) -> Bool {
 pub fn run(system: System, prepared: [Prepared], mix: Mix, goal: Goal) -> Trial {
   claim result.is_honest(system, goal)
   claim result.corrections <= goal.max_corrections
+
+  // The count is of the corrections that were run, apart from one that broke down.
+  claim Device.corrected.calls.size <= goal.max_corrections
+  claim result.corrections == Device.corrected.calls.size - Int(Device.corrected failed _)
+  claim lu.Factors.solve.calls.size <= 1 + goal.max_corrections
+
+  // It doesn't give up early, and it corrects only an answer that has failed the exact check.
+  claim if result.outcome == :stalled(:out_of_corrections) {
+    result.corrections == goal.max_corrections
+  }
+
+  claim (result.outcome is :broke_down(_))
+    == (Device.first_answer failed _ or Device.corrected failed _)
+  claim before Device.corrected(_, from) { not system.is_solved_by(from, goal.tolerance) }
+
   claim device.prepare never called and lu.factor never called
 
   var simulated = Device.new(prepared, mix)
@@ -40,6 +55,9 @@ pub fn run(system: System, prepared: [Prepared], mix: Mix, goal: Goal) -> Trial 
 
   var corrections: Size = 0, outcome: Outcome = :solved, earlier = Set<List<Float>>()
   while not system.accepts(answer, goal.tolerance) {
+    // Without this, the proof needs a long search.
+    invariant corrections == Device.corrected.calls.size and corrections <= goal.max_corrections
+
     if earlier.has(answer) {
       outcome = :stalled(:repeated)
       break
