@@ -73,8 +73,10 @@ Proved:
 - A trial is called solved exactly when its last answer's residual is within the tolerance, so a
   stalled one never is. That holds because each answer is checked as the program runs, and the check
   is proved to be exact for the decimals that were read.
-- The recommended combination has such an answer to every sample. No tested combination that solves
-  them all has a lower total cost, and there's a recommendation whenever one of them does.
+- Every combination is tried once. Each trial is filed under its own sample and combination, and ends
+  as it would have if it had factored the matrix for itself.
+- The recommended combination has such an answer to every sample. No combination that solves them all
+  has a lower total cost, and there's a recommendation whenever one of them does.
 - A trial runs no more corrections than you allow, and reports how many it ran, leaving out one that
   broke down. It says that they ran out only if it made them all.
 - The step that drops a result's extra bits picks the nearest value, with ties to even.
@@ -83,7 +85,6 @@ Only tested:
 - That each whole operation rounds once, and overflows when it should. They're compared with the
   hardware's singles and doubles, and with exact fractions, both on random formats and on every pair
   of floats in five small ones.
-- The elimination, the corrections, the costs, the list of combinations, and that sharing a
-  factorization changes nothing. test/reference.py, which needs Python 3, compares every trial of 250
-  random studies with a plain model's.
+- The elimination, the corrections, and the costs. test/reference.py, which needs Python 3,
+  compares every trial of 250 random studies with a plain model's.
 - Reading the input, and printing the report.

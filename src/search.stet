@@ -10,8 +10,41 @@ import ./unit { Candidate, Cost }
 pub data Findings { mixes: List<Mix>, trials: List<List<Trial>>, factorizations: Int }
   where trials.all(row => row.size == mixes.size)
 
+// Precision doesn't fall from the factors to the answer to the residual. The same format may be
+// chosen more than once, as the plain solver to beat.
+pub spec fn is_allowed(mix: Mix, candidates: [Candidate]) -> Bool {
+  max(mix.factor, max(mix.answer, mix.residual)) < candidates.size
+    and candidates[mix.factor].format.fraction_bits <= candidates[mix.answer].format.fraction_bits
+    and candidates[mix.answer].format.fraction_bits <= candidates[mix.residual].format.fraction_bits
+}
+
+// The list has each allowed mix once, in the order of the input, and nothing else.
+pub spec fn lists_every_mix(mixes: [Mix], candidates: [Candidate]) -> Bool {
+  is_rising(mixes) and every mix: Mix { mixes.has(mix) == is_allowed(mix, candidates) }
+}
+
+spec fn is_rising(mixes: [Mix]) -> Bool {
+  every j, later in mixes {
+    every i in 0..j { positions(mixes[i]) < positions(later) }
+  }
+}
+
+spec fn positions(mix: Mix) -> (Int, Int, Int) { (mix.factor, mix.answer, mix.residual) }
+
+// The trial as it would be if it shared nothing. Only claims call this.
+pub fn try_alone(sample: System, candidates: [Candidate], mix: Mix, goal: Goal) -> Trial {
+  trial.run(sample, candidates.map(candidate => device.prepare(sample, candidate)), mix, goal)
+}
+
 pub fn run(samples: [System], candidates: [Candidate], goal: Goal) -> Findings {
+  claim lists_every_mix(result.mixes, candidates)
   claim result.trials.size == samples.size
+  claim every s, sample in samples {
+    every m, mix in result.mixes {
+      if try_alone(sample, candidates, mix, goal) returns alone { result.trials[s][m] == alone }
+    }
+  }
+
   claim every s, sample in samples {
     every each_trial in result.trials[s] { each_trial.is_honest(sample, goal) }
   }
@@ -27,14 +60,20 @@ pub fn run(samples: [System], candidates: [Candidate], goal: Goal) -> Findings {
   Findings { mixes, trials, factorizations }
 }
 
-// Returns each choice of three formats whose precision doesn't fall from the factors to the answer
-// to the residual. The same format may be chosen more than once, as the plain solver to beat.
 fn all_mixes(candidates: [Candidate]) -> List<Mix> {
+  claim lists_every_mix(result, candidates)
+
   precisions = candidates.map(candidate => candidate.format.fraction_bits)
   var mixes = List<Mix>()
   for factor in 0..candidates.size {
+    invariant lists_mixes_before(mixes, candidates, (factor, 0, 0))
+
     for answer in 0..candidates.size {
+      invariant lists_mixes_before(mixes, candidates, (factor, answer, 0))
+
       for residual in 0..candidates.size {
+        invariant lists_mixes_before(mixes, candidates, (factor, answer, residual))
+
         if precisions[factor] <= precisions[answer] <= precisions[residual] {
           mixes.push(Mix { factor, answer, residual })
         }
@@ -45,6 +84,12 @@ fn all_mixes(candidates: [Candidate]) -> List<Mix> {
   mixes
 }
 
+spec fn lists_mixes_before(mixes: [Mix], candidates: [Candidate], next: (Int, Int, Int)) -> Bool {
+  is_rising(mixes) and every mix: Mix {
+    mixes.has(mix) == (is_allowed(mix, candidates) and positions(mix) < next)
+  }
+}
+
 data TriedSample { trials: List<Trial>, factorizations: Int }
 
 // Factors the sample once in each format, however many mixes there are.
@@ -53,6 +98,10 @@ fn try_sample(sample: System, candidates: [Candidate], mixes: [Mix], goal: Goal)
   claim never uses lu.factor except [prepare_all]
   claim result.factorizations <= candidates.size
   claim result.trials.size == mixes.size
+  claim every m, mix in mixes {
+    if try_alone(sample, candidates, mix, goal) returns alone { result.trials[m] == alone }
+  }
+
   claim every each_trial in result.trials { each_trial.is_honest(sample, goal) }
 
   prepared = prepare_all(sample, candidates)
@@ -75,9 +124,13 @@ pub fn Findings.solves_all(self, m: Int) -> Bool {
   @trials.all(row => row[m].outcome is :solved)
 }
 
+pub spec fn Findings.total(self, m: Int) -> Int {
+  if 0 <= m < @mixes.size { @trials.sum(row => row[m].cost) } else { 0 }
+}
+
 pub fn Findings.cost(self, m: Int) -> Cost {
   require 0 <= m < @mixes.size
-  claim result == @trials.sum(row => row[m].cost)
+  claim result == @total(m)
 
   var total: Cost = 0
   for row in @trials { total += row[m].cost }
@@ -90,7 +143,15 @@ pub fn Findings.cheapest(self, candidates: [Candidate]) -> Int? {
   claim (result is none) == every m in 0..@mixes.size { not @solves_all(m) }
   claim if result is some(best) {
     0 <= best < @mixes.size and @solves_all(best) and every m in 0..@mixes.size {
-      if @solves_all(m) { @cost(best) <= @cost(m) }
+      if @solves_all(m) { @total(best) <= @total(m) }
+    }
+  }
+
+  claim if lists_every_mix(@mixes, candidates) and result is some(best) {
+    every m in 0..@mixes.size {
+      if @solves_all(m) and @total(m) == @total(best) {
+        (bits(@mixes[best], candidates), best) <= (bits(@mixes[m], candidates), m)
+      }
     }
   }
 
@@ -118,6 +179,39 @@ pub proof fn recommendation_works(samples: [System], candidates: [Candidate], go
   claim if findings.cheapest(candidates) is some(best) {
     every s, sample in samples {
       findings.trials[s][best].answer is some(x) and sample.is_solved_by(x, goal.tolerance)
+    }
+  }
+}
+
+// If any allowed mix would solve every sample on its own, then something is recommended, and it
+// costs no more. `alone` has that mix's trials.
+pub proof fn no_mix_is_overlooked(
+  samples: [System],
+  candidates: [Candidate],
+  goal: Goal,
+  mix: Mix,
+  alone: [Trial],
+) {
+  require is_allowed(mix, candidates), alone.size == samples.size
+  require every s, sample in samples {
+    try_alone(sample, candidates, mix, goal) returns _
+      and try_alone(sample, candidates, mix, goal) == alone[s]
+  }
+
+  require every own in alone { own.outcome is :solved }
+
+  claim if run(samples, candidates, goal) returns findings {
+    if findings.cheapest(candidates) returns chosen {
+      chosen is some(best) and findings.total(best) <= alone.sum(own => own.cost)
+    }
+  }
+
+  if run(samples, candidates, goal) returns findings {
+    prove findings.mixes.has(mix)
+    if findings.mixes.find(mix) is some(m) {
+      prove every s in 0..samples.size { findings.trials[s][m] == alone[s] }
+      prove findings.solves_all(m)
+      prove findings.total(m) == alone.sum(own => own.cost)
     }
   }
 }
