@@ -8,6 +8,8 @@
 // anything was left over. That "sticky" bit lies well below the 53 bits that a format can keep, so
 // these bits round just as the exact result would.
 
+part nearest, proofs/powers, proofs/nearest
+
 import big { Integer, Nat }
 
 pub type ExponentBits = Int where 2 <= it <= 11
