@@ -8,7 +8,7 @@
 // anything was left over. That "sticky" bit lies well below the 53 bits that a format can keep, so
 // these bits round just as the exact result would.
 
-part nearest, proofs/powers, proofs/nearest
+part nearest, proofs/powers, proofs/nearest, proofs/rounding
 
 import big { Integer, Nat }
 
@@ -79,6 +79,10 @@ pub fn Format.divide(self, a: Float, b: Float) -> Float {
 
 // Rounds x * 2^scale to this format, whichever format x came from.
 pub fn Format.convert(self, x: Float, scale: Int = 0) -> Float {
+  spec nearest = @nearest_scaled(x.ticks(), scale)
+  claim if @overflows(nearest) { fails } else { succeeds and result.ticks() == nearest }
+
+  proof scaling_adds_exponents(self, x.significand, x.exponent + tick_bits, scale)
   @round(x.significand, x.exponent + scale)
 }
 
@@ -99,7 +103,10 @@ pub fn Format.round_fraction(self, numerator: Integer, denominator: Nat) -> Floa
 // Rounds value * 2^exponent to this format. Every operation ends with one call of this.
 pub inline fn Format.round(self, value: Int, exponent: Int) -> Float {
   require value > Int.min_value()
+  spec nearest = @nearest_scaled(value, exponent + tick_bits)
+  claim if @overflows(nearest) { fails } else { succeeds and result.ticks() == nearest }
 
+  proof zero_rounds_to_zero(self, two_to(-(exponent + tick_bits)))
   if value == 0 { return zero }
   max_power = (1 << (@exponent_bits - 1)) - 1
   min_power = 1 - max_power
@@ -108,6 +115,7 @@ pub inline fn Format.round(self, value: Int, exponent: Int) -> Float {
   bit_count = magnitude.bit_width()
   power = exponent + bit_count - 1
   aligned = align(magnitude, bit_count)
+  proof aligned_rounds_alike(self, value, exponent, aligned, power)
   rounded = if power >= min_power {
     round_off(aligned, 62 - @fraction_bits)
   } else {
@@ -121,6 +129,7 @@ pub inline fn Format.round(self, value: Int, exponent: Int) -> Float {
   // Rounding up may have carried into bit 63. The sign is multiplied in, since a branch on it
   // couldn't be predicted.
   carry = Int(rounded >> 63)
+  proof rounded_is_packed(self, rounded, power)
   if power + carry > max_power { fail Overflow {} }
   kept = Int(rounded >> 10) - (carry << 52)
   Float { significand: kept * ((value >> 63) | 1), exponent: power + carry - 52 }
@@ -131,6 +140,7 @@ pub inline fn Format.round(self, value: Int, exponent: Int) -> Float {
 inline fn align(magnitude: u64, bit_count: Int) -> u64 {
   require 0 < magnitude < 1 << 63, bit_count == magnitude.bit_width()
   claim 1 << 62 <= result < 1 << 63 and result >> (63 - bit_count) == magnitude
+  claim result == magnitude * (1 << (63 - bit_count))
 
   magnitude <<% (63 - bit_count)
 }
@@ -143,8 +153,11 @@ inline fn round_off(bits: u64, count: Int) -> u64 {
   claim result % (1 << count) == 0
   claim 2 * (result - bits) <= 1 << count and 2 * (bits - result) <= 1 << count
   claim if 2 * (bits % (1 << count)) == 1 << count { (result >> count) % 2 == 0 }
+  claim result == nearest_whole(bits, two_to(count)) * two_to(count)
 
   mask = (u64(1) << count) - 1
   is_odd = (bits >> count) & 1
-  (bits + (mask >> 1) + is_odd) & ~mask
+  rounded = (bits + (mask >> 1) + is_odd) & ~mask
+  proof nearest_multiple_is_unique(bits, count, rounded)
+  rounded
 }

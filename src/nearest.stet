@@ -29,6 +29,11 @@ pub spec fn Format.nearest(self, numerator: Int, denominator: Int) -> Int {
   if (numerator < 0) != (denominator < 0) { -magnitude } else { magnitude }
 }
 
+// The same, of value * 2^exponent ticks.
+pub spec fn Format.nearest_scaled(self, value: Int, exponent: Int) -> Int {
+  @nearest(value * two_to(exponent), two_to(-exponent))
+}
+
 // Whether a result of `nearest` is beyond the format's largest float.
 pub spec fn Format.overflows(self, rounded: Int) -> Bool { rounded.abs() >= @limit() }
 

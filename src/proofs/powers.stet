@@ -19,6 +19,13 @@ proof fn power_doubles(n: Int) {
   claim two_to(n + 1) == 2 * two_to(n)
 }
 
+proof fn power_is_shift(n: Int) {
+  require 0 <= n <= 64
+  claim two_to(n) == 1 << n
+
+  big.power_of_two_is_shift(n)
+}
+
 proof fn bit_size_bounds(n: Int) {
   require n >= 0
   claim n < two_to(big.bit_size(n))
