@@ -79,12 +79,11 @@ Proved:
   has a lower total cost, and there's a recommendation whenever one of them does.
 - A trial runs no more corrections than you allow, and reports how many it ran, leaving out one that
   broke down. It says that they ran out only if it made them all.
-- The step that drops a result's extra bits picks the nearest value, with ties to even.
+- In every format, an add, a subtract, a multiply, a divide, a conversion and the rounding of a
+  fraction each give the float nearest to the exact result, with ties to even. Each overflows exactly
+  when that result is at least half a step past the format's largest float.
 
 Only tested:
-- That each whole operation rounds once, and overflows when it should. They're compared with the
-  hardware's singles and doubles, and with exact fractions, both on random formats and on every pair
-  of floats in five small ones.
 - The elimination, the corrections, and the costs. test/reference.py, which needs Python 3,
   compares every trial of 250 random studies with a plain model's.
 - Reading the input, and printing the report.

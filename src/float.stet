@@ -6,9 +6,9 @@
 //
 // An operation first works out at least 60 bits of its exact result, and sets the lowest of them if
 // anything was left over. That "sticky" bit lies well below the 53 bits that a format can keep, so
-// these bits round just as the exact result would.
+// these bits round just as the exact result would. nearest.stet defines the words in the claims.
 
-part nearest, proofs/powers, proofs/nearest, proofs/rounding
+part nearest, proofs/powers, proofs/nearest, proofs/rounding, proofs/operations
 
 import big { Integer, Nat }
 
@@ -50,30 +50,52 @@ pub fn Float.leading_power(self) -> Int? {
 pub fn Format.width(self) -> Int { 1 + @exponent_bits + @fraction_bits }
 
 pub inline fn Format.add(self, a: Float, b: Float) -> Float {
+  spec nearest = @nearest(a.ticks() + b.ticks(), 1)
+  claim if @overflows(nearest) { fails } else { succeeds and result.ticks() == nearest }
+  claim never panics
+
   (large, small) = if a.exponent >= b.exponent { (a, b) } else { (b, a) }
 
   // After a shift of 62, only the sign and the sticky bit are left, so a longer one is the same.
   gap = min(large.exponent - small.exponent, 62)
   widened = small.significand * 512
   sticky = Int(widened & ((1 << gap) - 1) != 0)
-  @round(large.significand * 512 + ((widened >> gap) | sticky), large.exponent - 9)
+  narrowed = (widened >> gap) | sticky
+  proof sum_rounds_alike(self, large, small, narrowed)
+  @round(large.significand * 512 + narrowed, large.exponent - 9)
 }
 
-pub inline fn Format.subtract(self, a: Float, b: Float) -> Float { @add(a, b.negated()) }
+pub inline fn Format.subtract(self, a: Float, b: Float) -> Float {
+  spec nearest = @nearest(a.ticks() - b.ticks(), 1)
+  claim if @overflows(nearest) { fails } else { succeeds and result.ticks() == nearest }
+  claim never panics
+
+  @add(a, b.negated())
+}
 
 pub inline fn Format.multiply(self, a: Float, b: Float) -> Float {
+  spec nearest = @nearest(a.ticks() * b.ticks(), one())
+  claim if @overflows(nearest) { fails } else { succeeds and result.ticks() == nearest }
+  claim never panics
+
   product = i128(a.significand) * b.significand
   sticky = Int(product & ((1 << 44) - 1) != 0)
-  @round(Int(product >> 44) | sticky, a.exponent + b.exponent + 44)
+  narrowed = Int(product >> 44) | sticky
+  proof product_rounds_alike(self, a, b, narrowed)
+  @round(narrowed, a.exponent + b.exponent + 44)
 }
 
 pub fn Format.divide(self, a: Float, b: Float) -> Float {
   require not b.is_zero()
+  spec nearest = @nearest(a.ticks() * one(), b.ticks())
+  claim if @overflows(nearest) { fails } else { succeeds and result.ticks() == nearest }
+  claim never panics
 
   // This divides |a| * 2^64 by |b| * 2^2, which leaves a quotient of 62 or 63 bits.
   (quotient, remainder) = u64(a.significand.abs()).div_wide(0, u64(b.significand.abs()) << 2)
   magnitude = Int(quotient) | Int(remainder != 0)
   is_negative = (a.significand < 0) != (b.significand < 0)
+  proof quotient_rounds_alike(self, a, b, magnitude)
   @round(if is_negative { -magnitude } else { magnitude }, a.exponent - b.exponent - 62)
 }
 
@@ -90,6 +112,8 @@ pub fn Format.convert(self, x: Float, scale: Int = 0) -> Float {
 // twice.
 pub fn Format.round_fraction(self, numerator: Integer, denominator: Nat) -> Float {
   require not denominator.is_zero()
+  spec nearest = @nearest(numerator.value() * one(), denominator.value())
+  claim if @overflows(nearest) { fails } else { succeeds and result.ticks() == nearest }
 
   // Shift one side so that the quotient has 61 or 62 bits.
   exponent = numerator.magnitude.bit_length() - denominator.bit_length() - 61
@@ -97,6 +121,9 @@ pub fn Format.round_fraction(self, numerator: Integer, denominator: Nat) -> Floa
   division = dividend.div_rem(denominator.shl(max(exponent, 0))) else panic("the divisor isn't 0")
   quotient = division.quotient.to_u64() else panic("the quotient has at most 62 bits")
   magnitude = Int(quotient) | Int(not division.remainder.is_zero())
+  prove dividend.value() == numerator.value().abs() * two_to(-exponent)
+  prove magnitude == quotient + Int(division.remainder.value() != 0 and quotient % 2 == 0)
+  proof fraction_rounds_alike(self, numerator.value(), denominator.value(), exponent, magnitude)
   @round(if numerator.negative { -magnitude } else { magnitude }, exponent)
 }
 
