@@ -79,8 +79,8 @@ Proved:
   has a lower total cost, and there's a recommendation whenever one of them does.
 - A trial runs no more corrections than you allow, and reports how many it ran, leaving out one that
   broke down. It says that they ran out only if it made them all.
-- In every format, an add, a subtract, a multiply, a divide, a conversion and the rounding of a
-  fraction each give the float nearest to the exact result, with ties to even. Each overflows exactly
+- In every format, an add, a subtract, a multiply, a divide, a conversion and the loading of a
+  decimal each give the float nearest to the exact result, with ties to even. Each overflows exactly
   when that result is at least half a step past the format's largest float.
 
 Only tested:

@@ -1,8 +1,9 @@
 // What the device does with one system: it factors, solves, measures the residual and corrects.
 // It never sees an exact residual, and has no say in whether an answer is good.
-import big { Integer, Nat }
+import big
 import ./exact { System }
-import ./float { Float, Format, Overflow }
+import ./float { Float, Overflow }
+import ./loading { is_loaded, is_matrix_loaded, load, load_matrix }
 import ./lu { Factors, Matrix, ZeroPivot }
 import ./number
 import ./unit { Candidate, Cost, Unit }
@@ -35,7 +36,17 @@ pub type Prepared {
 data Factored { factors: Factors, residual_power: Int }
 type Factoring = done(Factored) | failed(Breakdown)
 
+// Each of the system's numbers was rounded once, straight from its exact value.
+pub spec fn Prepared.holds(self, system: System, candidate: Candidate) -> Bool {
+  denominator = big.power(10, system.places)
+  constants = system.equations.map(equation => equation.constant)
+  @candidate == candidate
+    and is_matrix_loaded(@matrix, candidate.format, system, denominator)
+    and is_loaded(@constants, candidate.format, constants, denominator)
+}
+
 pub fn prepare(system: System, candidate: Candidate) -> Prepared {
+  claim result.holds(system, candidate)
   claim result.factorizations == lu.factor.calls.size
   claim lu.factor.calls.size <= 1
 
@@ -54,20 +65,6 @@ pub fn prepare(system: System, candidate: Candidate) -> Prepared {
   }
 
   Prepared { candidate, matrix, constants, factoring, factoring_cost: unit.spent, factorizations }
-}
-
-fn load_matrix(format: Format, system: System, denominator: Nat) -> Matrix? {
-  var rows: Matrix = []
-  for equation in system.equations {
-    rows.push(try load(format, equation.coefficients, denominator))
-  }
-
-  rows
-}
-
-// Returns none if a number overflows.
-fn load(format: Format, numerators: [Integer], denominator: Nat) -> List<Float>? {
-  numerators.map(numerator => format.round_fraction(numerator, denominator)) catch _ { none }
 }
 
 fn factor(edit unit: Unit, matrix: Matrix) -> Factoring {

@@ -1,4 +1,5 @@
 import ./fixtures { double, floats_of, half, single, system_of }
+import ./float { Format }
 import ./unit { Prices }
 
 const free = Prices { add: 0, multiply: 0, divide: 0, convert: 0 }
@@ -81,4 +82,11 @@ test "an overflow says where it happened" {
 test "a matrix that only rounding makes singular has a zero pivot" {
   expect answer_to("1 1 1; 1 1.0001 2", mix(0, 2, 2), 0) fails :zero_pivot
   expect answer_to("1 1 1; 1 1.0001 2", mix(1, 2, 2), 0).size == 2
+}
+
+test "a decimal is loaded with one rounding, and not by way of a double" {
+  // As doubles, these would be the ties 2049 and 65520, which a half rounds to 2048 and overflows
+  // on.
+  halves = prepare_all("2049.00000000000000000001 65519.99999999999999999999")[0]
+  expect halves.matrix == [floats_of("2050")] and halves.constants == floats_of("65504")
 }

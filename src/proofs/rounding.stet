@@ -22,7 +22,13 @@ proof fn nearest_whole_of_equal(n: Int, d: Int, other_n: Int, other_d: Int) {
   no_whole_is_nearer(other_n, other_d, whole)
 }
 
-proof fn equal_fractions_round_alike(format: Format, n: Int, d: Int, other_n: Int, other_d: Int) {
+pub proof fn equal_fractions_round_alike(
+  format: Format,
+  n: Int,
+  d: Int,
+  other_n: Int,
+  other_d: Int,
+) {
   require d > 0, other_d > 0, n * other_d == other_n * d
   claim format.nearest(n, d) == format.nearest(other_n, other_d)
 
