@@ -82,6 +82,8 @@ Proved:
 - In every format, an add, a subtract, a multiply, a divide, a conversion and the loading of a
   decimal each give the float nearest to the exact result, with ties to even. Each overflows exactly
   when that result is at least half a step past the format's largest float.
+- An overflow in the factorization or in a trial's arithmetic stops it at once, and the trial is
+  reported as an overflow. An input that overflowed is never used.
 
 Only tested:
 - The elimination, the corrections, and the costs. test/reference.py, which needs Python 3,

@@ -2,7 +2,7 @@
 // It never sees an exact residual, and has no say in whether an answer is good.
 import big
 import ./exact { System }
-import ./float { Float, Overflow }
+import ./float { Float, Format, Overflow }
 import ./loading { is_loaded, is_matrix_loaded, load, load_matrix }
 import ./lu { Factors, Matrix, ZeroPivot }
 import ./number
@@ -45,8 +45,15 @@ pub spec fn Prepared.holds(self, system: System, candidate: Candidate) -> Bool {
     and is_loaded(@constants, candidate.format, constants, denominator)
 }
 
+// Why there are no factors, if there aren't.
+pub spec fn Prepared.breakdown(self) -> Breakdown? {
+  if @factoring is :failed(breakdown) { breakdown } else { none }
+}
+
 pub fn prepare(system: System, candidate: Candidate) -> Prepared {
   claim result.holds(system, candidate)
+  claim if result.matrix is none { result.breakdown() == :overflow(:input) }
+  claim if lu.factor failed Overflow { .. } { result.breakdown() == :overflow(:factorization) }
   claim result.factorizations == lu.factor.calls.size
   claim lu.factor.calls.size <= 1
 
@@ -68,6 +75,9 @@ pub fn prepare(system: System, candidate: Candidate) -> Prepared {
 }
 
 fn factor(edit unit: Unit, matrix: Matrix) -> Factoring {
+  claim before Format.round(_, _, _) { Format.round never failed }
+  claim (result is :failed(:overflow(_))) == (Format.round failed _)
+
   factors = lu.factor(edit unit, matrix) catch e {
     return match e {
       ZeroPivot(_) => :failed(:zero_pivot)
@@ -114,6 +124,11 @@ pub fn Device.cost(self) -> Cost {
 }
 
 pub fn Device.first_answer(edit self) -> List<Float> {
+  claim if @residual_format.constants is none { fails }
+  claim lu.Factors.solve.calls.size <= 1
+  claim before Format.round(_, _, _) { Format.round never failed }
+  claim if Format.round failed _ { fails :overflow(_) }
+
   if @factor_format.factoring is :failed(breakdown) { fail breakdown }
   constants = @residual_format.constants else fail Breakdown.overflow(:input)
   @residual_unit.charge_for_loading(constants.size)
@@ -122,6 +137,11 @@ pub fn Device.first_answer(edit self) -> List<Float> {
 
 // The result depends on nothing but `answer`.
 pub fn Device.corrected(edit self, answer: [Float]) -> List<Float> {
+  claim if @residual_format.matrix is none { fails :overflow(:input) }
+  claim lu.Factors.solve.calls.size <= 1
+  claim before Format.round(_, _, _) { Format.round never failed }
+  claim if Format.round failed _ { fails :overflow(_) }
+
   correction = @solve(@residual(answer))
   List.filled_by(answer.size, i => @answer_unit.add(answer[i], correction[i])) catch _ {
     fail Breakdown.overflow(:answer)
@@ -130,6 +150,9 @@ pub fn Device.corrected(edit self, answer: [Float]) -> List<Float> {
 
 // Returns b - Ax, in the residual's format.
 fn Device.residual(edit self, answer: [Float]) -> List<Float> {
+  claim before Format.round(_, _, _) { Format.round never failed }
+  claim if Format.round failed _ { fails :overflow(_) }
+
   constants = @residual_format.constants else panic("the first answer came from these")
   matrix = @residual_format.matrix else fail Breakdown.overflow(:input)
   if not @has_residual_matrix {
@@ -147,6 +170,10 @@ fn Device.residual(edit self, answer: [Float]) -> List<Float> {
 
 // Solves with the factors, and returns the solution in the answer's format.
 fn Device.solve(edit self, constants: [Float]) -> List<Float> {
+  claim lu.Factors.solve.calls.size <= 1
+  claim before Format.round(_, _, _) { Format.round never failed }
+  claim if Format.round failed _ { fails :overflow(_) }
+
   :done(factored) = @factor_format.factoring else panic("the first answer checked this")
   scale = if largest_power(constants) is some(power) { factored.residual_power - power } else { 0 }
   scaled_solution = {

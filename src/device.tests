@@ -1,5 +1,4 @@
 import ./fixtures { double, floats_of, half, single, system_of }
-import ./float { Format }
 import ./unit { Prices }
 
 const free = Prices { add: 0, multiply: 0, divide: 0, convert: 0 }

@@ -2,7 +2,7 @@
 // or until it's clear that it won't.
 import ./device { Breakdown, Device, Mix, Prepared }
 import ./exact { System, Tolerance }
-import ./float { Float }
+import ./float { Float, Format }
 import ./lu
 import ./unit { Cost }
 
@@ -41,6 +41,13 @@ pub fn run(system: System, prepared: [Prepared], mix: Mix, goal: Goal) -> Trial 
     == (Device.first_answer failed _ or Device.corrected failed _)
   claim before Device.corrected(_, from) { not system.is_solved_by(from, goal.tolerance) }
 
+  // An overflow ends the trial at once, and is reported as one.
+  claim before Format.round(_, _, _) { Format.round never failed }
+  claim if Format.round failed _ { result.outcome is :broke_down(:overflow(_)) }
+  claim if prepared[mix.factor].breakdown() is some(breakdown) {
+    result.outcome == :broke_down(breakdown)
+  }
+
   claim device.prepare never called and lu.factor never called
 
   var simulated = Device.new(prepared, mix)
@@ -55,8 +62,9 @@ pub fn run(system: System, prepared: [Prepared], mix: Mix, goal: Goal) -> Trial 
 
   var corrections: Size = 0, outcome: Outcome = :solved, earlier = Set<List<Float>>()
   while not system.accepts(answer, goal.tolerance) {
-    // Without this, the proof needs a long search.
+    // Without these, the proofs need a long search.
     invariant corrections == Device.corrected.calls.size and corrections <= goal.max_corrections
+    invariant lu.Factors.solve.calls.size <= 1 + corrections and Format.round never failed
 
     if earlier.has(answer) {
       outcome = :stalled(:repeated)
