@@ -84,6 +84,9 @@ Proved:
   when that result is at least half a step past the format's largest float.
 - An overflow in the factorization or in a trial's arithmetic stops it at once, and the trial is
   reported as an overflow. An input that overflowed is never used.
+- A factorization's cost is the price of loading the matrix and of each operation that it ran, and a
+  trial pays at least that. The rest of a trial's arithmetic is counted in the same way, in the format
+  that ran it. Adding those up for the trial, with its other inputs, is only tested.
 
 Only tested:
 - The elimination, the corrections, and the costs. test/reference.py, which needs Python 3,

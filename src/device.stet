@@ -28,7 +28,7 @@ pub type Prepared {
   matrix: Matrix?,  // This is none if it overflows, and so is the next.
   constants: List<Float>?,
   factoring: Factoring,
-  factoring_cost: Cost,
+  pub readonly factoring_cost: Cost,
   pub readonly factorizations: Size,  // A matrix that overflows as it's loaded isn't factored.
 }
 
@@ -52,10 +52,13 @@ pub spec fn Prepared.breakdown(self) -> Breakdown? {
 
 pub fn prepare(system: System, candidate: Candidate) -> Prepared {
   claim result.holds(system, candidate)
+  claim result.factoring_cost
+    == system.size() * system.size() * candidate.prices.convert + candidate.prices.of_calls()
   claim if result.matrix is none { result.breakdown() == :overflow(:input) }
   claim if lu.factor failed Overflow { .. } { result.breakdown() == :overflow(:factorization) }
   claim result.factorizations == lu.factor.calls.size
   claim lu.factor.calls.size <= 1
+  claim never uses Format.round except [load, Unit.subtract_product, Unit.divide]
 
   format = candidate.format
   denominator = number.power_of_ten(system.places)
@@ -75,6 +78,7 @@ pub fn prepare(system: System, candidate: Candidate) -> Prepared {
 }
 
 fn factor(edit unit: Unit, matrix: Matrix) -> Factoring {
+  claim unit.has_paid_since(old unit)
   claim before Format.round(_, _, _) { Format.round never failed }
   claim (result is :failed(:overflow(_))) == (Format.round failed _)
 
@@ -104,6 +108,9 @@ pub type Device {
   residual_unit: Unit,
   has_residual_matrix: Bool,
 }
+  claim every method {
+    @factor_format.factoring_cost == old @factor_format.factoring_cost
+  }
 
 // `prepared` has one system in each of the candidate formats.
 pub fn Device.new(prepared: [Prepared], mix: Mix) -> Device {

@@ -61,6 +61,7 @@ pub inline fn Format.add(self, a: Float, b: Float) -> Float {
   widened = small.significand * 512
   sticky = Int(widened & ((1 << gap) - 1) != 0)
   narrowed = (widened >> gap) | sticky
+  proof shift_is_sticky(widened, gap)
   proof sum_rounds_alike(self, large, small, narrowed)
   @round(large.significand * 512 + narrowed, large.exponent - 9)
 }

@@ -1,7 +1,7 @@
 // Gaussian elimination with partial pivoting, in the device's arithmetic.
 //
 // No operation is skipped for a zero, so the cost depends only on the size of the matrix.
-import ./float { Float }
+import ./float { Float, Format, Overflow }
 import ./unit { Unit }
 
 pub type Matrix = List<List<Float>>
@@ -16,14 +16,21 @@ pub type Factors { rows: Matrix, order: List<Size> }
 // Of the candidates for a pivot, it takes the largest, or the first of those if several are equal.
 pub fn factor(edit unit: Unit, take matrix: Matrix) -> Factors {
   require matrix.all(row => row.size == matrix.size)
+  claim unit.has_paid_since(old unit)
+  claim before Format.round(_, _, _) { Format.round never failed }
+  claim (fails Overflow {}) == (Format.round failed _)
 
   var rows = matrix, order: List<Size> = List.filled_by(rows.size, i => i)
   for k in 0..rows.size {
+    invariant Format.round never failed
+
     offset = rows[k..].find_max_by(row => row[k].magnitude_key()) else panic("row k is there")
     rows.swap(k, k + offset)
     order.swap(k, k + offset)
     if rows[k][k].is_zero() { fail ZeroPivot {} }
     for i in k + 1..rows.size {
+      invariant Format.round never failed
+
       rows.edit_two(
         i,
         k,
@@ -38,6 +45,9 @@ pub fn factor(edit unit: Unit, take matrix: Matrix) -> Factors {
 // Subtracts the multiple of the pivot's row that clears row[0], and keeps the multiplier there.
 fn eliminate(edit unit: Unit, edit row: [Float], pivot_row: [Float]) {
   require row.size == pivot_row.size, row.size > 0
+  claim before Format.round(_, _, _) { Format.round never failed }
+  claim fails == (Format.round failed _)
+  claim unit.has_paid_since(old unit)
 
   multiplier = unit.divide(row[0], pivot_row[0])
   row[0] = multiplier
@@ -48,6 +58,7 @@ fn eliminate(edit unit: Unit, edit row: [Float], pivot_row: [Float]) {
 
 pub fn Factors.solve(self, edit unit: Unit, constants: [Float]) -> List<Float> {
   require constants.size == @order.size
+  claim unit.has_paid_since(old unit)
 
   var x = @order.map(i => constants[i])
   for i, row in @rows { x[i] = unit.subtract_dot(x[i], row[..i], x[..i]) }

@@ -1,5 +1,4 @@
 import ./fixtures { double, floats_of, half }
-import ./float { Format, Overflow }
 import ./unit { Candidate, Prices }
 
 // With these prices, each pair of a cost's digits counts one kind of operation.

@@ -4,7 +4,7 @@ import ./device { Breakdown, Device, Mix, Prepared }
 import ./exact { System, Tolerance }
 import ./float { Float, Format }
 import ./lu
-import ./unit { Cost }
+import ./unit { Cost, Unit }
 
 pub data Goal { tolerance: Tolerance, max_corrections: Size }
 
@@ -48,6 +48,10 @@ pub fn run(system: System, prepared: [Prepared], mix: Mix, goal: Goal) -> Trial 
     result.outcome == :broke_down(breakdown)
   }
 
+  // All of its arithmetic goes through a unit, which charges for it, and it pays for the
+  // factorization though it doesn't run one.
+  claim never uses Format.round except [Unit.add, Unit.subtract_product, Unit.divide, Unit.convert]
+  claim result.cost >= prepared[mix.factor].factoring_cost
   claim device.prepare never called and lu.factor never called
 
   var simulated = Device.new(prepared, mix)

@@ -14,6 +14,29 @@ pub data Candidate { name: Text, format: Format, prices: Prices }
 
 // An operation that overflows has still been run, so each is charged before its result is known.
 pub type Unit { format: Format, prices: Prices, pub readonly spent: Cost = 0 }
+  claim @spent >= 0
+
+  // Each method pays for just the operations that it ran, even if it fails, and runs them in this
+  // unit's format.
+  claim every method except [charge_for_loading] { @has_paid_since(old self) }
+  claim every method { fails == (Format.round failed _) }
+  claim every method {
+    before Format.round(format, _, _) { format == old @format }
+  }
+
+// `Format.subtract` calls `Format.add`, so it's counted there.
+pub spec fn Prices.of_calls(self) -> Int {
+  Format.add.calls.size * @add
+    + Format.multiply.calls.size * @multiply
+    + Format.divide.calls.size * @divide
+    + Format.convert.calls.size * @convert
+}
+
+pub spec fn Unit.has_paid_since(self, earlier: Unit) -> Bool {
+  @format == earlier.format
+    and @prices == earlier.prices
+    and @spent == earlier.spent + @prices.of_calls()
+}
 
 pub fn Unit.new(candidate: Candidate) -> Unit {
   Unit { format: candidate.format, prices: candidate.prices }
@@ -57,4 +80,8 @@ pub fn Unit.convert(edit self, xs: [Float], scale: Int = 0) -> List<Float> {
 }
 
 // Charges for rounding this many inputs into the format, which the simulation does ahead of time.
-pub fn Unit.charge_for_loading(edit self, count: Size) { @spent += i128(count) * @prices.convert }
+pub fn Unit.charge_for_loading(edit self, count: Size) {
+  claim @spent == old @spent + count * @prices.convert
+
+  @spent += i128(count) * @prices.convert
+}

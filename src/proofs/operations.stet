@@ -102,6 +102,11 @@ proof fn result_rounds_alike(
   sticky_rounds_alike(format, n, d, bits, exponent)
 }
 
+proof fn shift_is_sticky(n: Int, count: Int) {
+  require -(1 << 62) < n < 1 << 62, 0 <= count <= 62
+  claim is_sticky((n >> count) | Int(n & ((1 << count) - 1) != 0), n, 1 << count)
+}
+
 proof fn sum_rounds_alike(format: Format, large: Float, small: Float, narrowed: Int) {
   spec gap = large.exponent - small.exponent
 
