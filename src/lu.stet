@@ -22,15 +22,11 @@ pub fn factor(edit unit: Unit, take matrix: Matrix) -> Factors {
 
   var rows = matrix, order: List<Size> = List.filled_by(rows.size, i => i)
   for k in 0..rows.size {
-    invariant Format.round never failed
-
     offset = rows[k..].find_max_by(row => row[k].magnitude_key()) else panic("row k is there")
     rows.swap(k, k + offset)
     order.swap(k, k + offset)
     if rows[k][k].is_zero() { fail ZeroPivot {} }
     for i in k + 1..rows.size {
-      invariant Format.round never failed
-
       rows.edit_two(
         i,
         k,

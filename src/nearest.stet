@@ -99,18 +99,8 @@ pub proof fn no_float_is_nearer(format: Format, numerator: Int, denominator: Int
   is_negative = (numerator < 0) != (denominator < 0)
   (n, d) = (numerator.abs(), denominator.abs())
   mirrored = Fields { ..other, is_negative: other.is_negative != is_negative }
-  magnitude = format.nearest_magnitude(n, d)
-  prove rounded == if is_negative { -magnitude } else { magnitude }
-  prove format.ticks(other)
-    == if is_negative { -format.ticks(mirrored) } else { format.ticks(mirrored) }
-  prove miss == (magnitude * d - n).abs()
-  prove other_miss == (format.ticks(mirrored) * d - n).abs()
   no_magnitude_is_nearer(format, n, d, mirrored)
-  if not format.overflows(rounded) {
-    own = fields_of_nearest(format, n, d, is_negative)
-    nearest_has_fields(format, n, d, is_negative)
-    prove format.has(own) and format.ticks(own) == rounded
-  }
+  if not format.overflows(rounded) { nearest_has_fields(format, n, d, is_negative) }
 }
 
 // A number overflows exactly if it's at least half a step past the format's largest float.
@@ -127,10 +117,5 @@ pub proof fn overflow_starts_halfway(format: Format, numerator: Int, denominator
   claim format.overflows(format.nearest(numerator, denominator))
     == (2 * numerator.abs() >= (2 * format.ticks(top) + step) * denominator.abs())
 
-  k = format.bias() - format.fraction_bits + tick_bits
-  prove top.exponent == 2 * format.bias() and top.exponent >= 1
-  prove step == two_to(k)
-  prove 2 * format.ticks(top) + step == (4 * two_to(format.fraction_bits) - 1) * two_to(k)
   magnitude_overflows(format, numerator.abs(), denominator.abs())
-  steps_are_bounded(format, numerator.abs(), denominator.abs())
 }

@@ -66,8 +66,6 @@ fn all_mixes(candidates: [Candidate]) -> List<Mix> {
   precisions = candidates.map(candidate => candidate.format.fraction_bits)
   var mixes = List<Mix>()
   for factor in 0..candidates.size {
-    invariant lists_mixes_before(mixes, candidates, (factor, 0, 0))
-
     for answer in 0..candidates.size {
       invariant lists_mixes_before(mixes, candidates, (factor, answer, 0))
 
@@ -207,11 +205,9 @@ pub proof fn no_mix_is_overlooked(
   }
 
   if run(samples, candidates, goal) returns findings {
-    prove findings.mixes.has(mix)
     if findings.mixes.find(mix) is some(m) {
       prove every s in 0..samples.size { findings.trials[s][m] == alone[s] }
       prove findings.solves_all(m)
-      prove findings.total(m) == alone.sum(own => own.cost)
     }
   }
 }

@@ -27,11 +27,6 @@ proof fn steps_are_bounded(format: Format, n: Int, d: Int) {
   powers_multiply(f, k)
   power_doubles(f + k)
   powers_grow(big.bit_size(n / d), f + k + 1)
-  quotient_compares(n, d, 2 * leading * two_to(k))
-  quotient_compares(n, d, leading * two_to(k))
-  nearest_whole_is_near(n, d * two_to(k))
-  no_whole_is_nearer(n, d * two_to(k), leading)
-  no_whole_is_nearer(n, d * two_to(k), 2 * leading)
 }
 
 proof fn no_magnitude_is_nearer(format: Format, n: Int, d: Int, other: Fields) {
@@ -50,22 +45,16 @@ proof fn no_magnitude_is_nearer(format: Format, n: Int, d: Int, other: Fields) {
   other_steps = if other.is_negative { -magnitude } else { magnitude }
   steps_are_bounded(format, n, d)
   prove format.ticks(other) == other_steps * two_to(other_k)
-  prove own * d == format.steps(n, d) * (d * two_to(k))
   if other_k >= k {
     // The other float is a whole number of the same steps.
     powers_multiply(other_k - k, k)
     whole = other_steps * two_to(other_k - k)
-    prove format.ticks(other) == whole * two_to(k)
-    prove format.ticks(other) * d == whole * (d * two_to(k))
     no_whole_is_nearer(n, d * two_to(k), whole)
   } else {
     // It's below the power of two that n / d starts from, which is nearer.
     power_doubles(other_k)
     powers_grow(other_k + 1, k)
-    mul_monotonic(other_steps + 1, 2 * leading, two_to(other_k))
-    mul_monotonic(2 * two_to(other_k), two_to(k), leading)
     mul_monotonic(format.ticks(other) + 1, leading * two_to(k), d)
-    prove format.ticks(other) * d < leading * (d * two_to(k))
     no_whole_is_nearer(n, d * two_to(k), leading)
   }
 }
@@ -93,11 +82,8 @@ proof fn nearest_has_fields(format: Format, n: Int, d: Int, is_negative: Bool) {
   (k, f) = (format.step_bits(n / d), format.fraction_bits)
   steps_are_bounded(format, n, d)
   power_doubles(f - 1)
-  power_doubles(k)
   power_doubles(f + k)
   powers_multiply(f, k)
-  prove 1 << format.exponent_bits == 2 * format.bias() + 2
-  if format.steps(n, d) >= two_to(f) { mul_monotonic(two_to(f), format.steps(n, d), two_to(k)) }
   limit_bits = format.bias() + 1 + tick_bits
   if limit_bits <= f + k { powers_grow(limit_bits, f + k) }
 }

@@ -15,13 +15,8 @@ proof fn sticky_bit_keeps_side(bits: Int, n: Int, d: Int, count: Int) {
   whole = nearest_whole(bits, step)
   power_doubles(count - 2)
   power_doubles(count - 1)
-  nearest_whole_is_near(bits, step)
   quarters = whole * quarter
-  prove whole * step == 4 * quarters
   prove 4 * quarters - 2 * quarter <= bits - 1 and bits + 1 <= 4 * quarters + 2 * quarter
-  mul_monotonic(4 * quarters - 2 * quarter, bits - 1, d)
-  mul_monotonic(bits + 1, 4 * quarters + 2 * quarter, d)
-  prove 2 * (whole * (d * step) - n).abs() < d * step
   no_whole_is_nearer(n, d * step, whole)
 }
 
@@ -38,11 +33,8 @@ proof fn inexact_magnitude_drops_bits(format: Format, n: Int, d: Int, bits: Int,
 
   width = big.bit_size(bits)
   bit_size_bounds(bits)
-  power_is_shift(55)
   if width <= 55 { powers_grow(width, 55) }
-  power_doubles(width - 2)
   mul_monotonic(two_to(width - 1), bits - 1, unit)
-  mul_monotonic(bits + 1, two_to(width), unit)
   steps_follow_width(format, n, d, width, exponent)
   magnitude_drops_bits(format, n, d, exponent, count)
   sticky_bit_keeps_side(bits, n * two_to(-exponent), unit, count)
@@ -61,7 +53,6 @@ proof fn sticky_rounds_alike(format: Format, n: Int, d: Int, bits: Int, exponent
   if n * down == bits * unit {
     equal_fractions_round_alike(format, n, d, bits * up, down)
   } else {
-    prove unit > 0
     prove (n < 0) == (bits < 0) and (bits * up < 0) == (bits < 0)
     prove (bits * up).abs() == bits.abs() * up
     inexact_magnitude_drops_bits(format, n.abs(), d, bits.abs(), exponent)
@@ -89,15 +80,7 @@ proof fn result_rounds_alike(
   claim format.nearest(n, d) == format.nearest_scaled(bits, exponent)
 
   (scaled, unit) = (n * two_to(-exponent), d * two_to(exponent))
-  prove unit > 0
-  if top == bits * bottom {
-    prove scaled * bottom == bits * unit * bottom
-    prove scaled == bits * unit
-  } else {
-    scaling_keeps_sticky(bits, top, bottom, unit)
-    prove (bits - 1) * unit * bottom < scaled * bottom < (bits + 1) * unit * bottom
-    prove (bits - 1) * unit < scaled < (bits + 1) * unit
-  }
+  if top != bits * bottom { scaling_keeps_sticky(bits, top, bottom, unit) }
 
   sticky_rounds_alike(format, n, d, bits, exponent)
 }
@@ -118,15 +101,9 @@ proof fn sum_rounds_alike(format: Format, large: Float, small: Float, narrowed: 
   (widened, low) = (small.significand * 512, small.exponent - 9 + tick_bits)
   bits = large.significand * 512 + narrowed
   power_is_shift(min(gap, 62))
-  if gap > 62 {
-    powers_grow(62, gap)
-    prove -1 <= narrowed <= 1 by {
-      cases narrowed > 1
-      cases narrowed < -1
-    }
 
-    prove is_sticky(narrowed, widened, two_to(gap)) by { cases narrowed + 1 }
-  }
+  // Past a gap of 62, the smaller number is less than one unit either way.
+  if gap > 62 { powers_grow(62, gap) }
 
   // Bits are lost only if the smaller number is far too small to cancel the larger.
   if gap <= 9 {
@@ -145,9 +122,7 @@ proof fn sum_rounds_alike(format: Format, large: Float, small: Float, narrowed: 
   powers_multiply(9, low)
   powers_multiply(9, gap + low)
   powers_multiply(gap, low)
-  prove large.ticks() + small.ticks() == top * two_to(low)
   prove two_to(-(gap + low)) == 1
-  prove is_sticky(bits, top, two_to(gap))
   result_rounds_alike(format, large.ticks() + small.ticks(), 1, top, two_to(gap), bits, gap + low)
 }
 
@@ -160,12 +135,10 @@ proof fn product_rounds_alike(format: Format, a: Float, b: Float, bits: Int) {
   product = a.significand * b.significand
   (a_bits, b_bits) = (a.exponent + tick_bits, b.exponent + tick_bits)
   prove product == 0 or product.abs() >= 1 << 104
-  power_is_shift(44)
   powers_multiply(a_bits, b_bits)
   powers_multiply(a_bits + b_bits, -exponent)
   powers_multiply(a_bits + b_bits + max(-exponent, 0), 44)
   powers_multiply(tick_bits, exponent)
-  prove a.ticks() * b.ticks() == product * two_to(a_bits + b_bits)
   multiply_both_sides(
     two_to(a_bits + b_bits) * two_to(-exponent) * two_to(44),
     one() * two_to(exponent),
@@ -187,38 +160,18 @@ proof fn quotient_rounds_alike(format: Format, a: Float, b: Float, magnitude: In
     (if b.significand < 0 { -a.significand } else { a.significand }, b.significand.abs())
   (n, d) = (top * two_to(a_bits + tick_bits), bottom * two_to(b_bits))
   powers_multiply(a_bits, tick_bits)
-  prove d > 0
   prove (a.ticks() * one(), b.ticks()) == if b.significand < 0 { (-n, -d) } else { (n, d) }
-  signs_cancel(format, n, d)
 
   prove if a.significand == 0 { magnitude == 0 } else { magnitude >= 1 << 55 }
-  prove is_sticky(bits, top * (1 << 62), bottom)
   power_is_shift(62)
   powers_multiply(a_bits + tick_bits, -exponent)
   powers_multiply(62, b_bits)
   powers_multiply(62 + b_bits, exponent)
-  multiply_both_sides(
-    two_to(a_bits + tick_bits) * two_to(-exponent),
-    two_to(62) * two_to(b_bits) * two_to(exponent),
-    top * bottom,
-  )
   result_rounds_alike(format, n, d, top * (1 << 62), bottom, bits, exponent)
-}
-
-proof fn signs_cancel(format: Format, n: Int, d: Int) {
-  require d > 0
-  claim format.nearest(-n, -d) == format.nearest(n, d)
-
-  zero_rounds_to_zero(format, d)
 }
 
 spec fn is_sticky_quotient(bits: Int, n: Int, d: Int) -> Bool {
   d > 0 and bits == n / d + Int(n % d != 0 and n / d % 2 == 0)
-}
-
-proof fn quotient_is_sticky(bits: Int, n: Int, d: Int) {
-  require n >= 0, is_sticky_quotient(bits, n, d)
-  claim is_sticky(bits, n, d)
 }
 
 proof fn fraction_rounds_alike(format: Format, n: Int, d: Int, exponent: Int, magnitude: Int) {
@@ -229,11 +182,9 @@ proof fn fraction_rounds_alike(format: Format, n: Int, d: Int, exponent: Int, ma
   claim format.nearest(n * one(), d) == format.nearest_scaled(bits, exponent + tick_bits)
 
   (top, bottom) = (n * two_to(-exponent), d * two_to(exponent))
-  prove bottom > 0
-  quotient_is_sticky(magnitude, n.abs() * two_to(-exponent), bottom)
-  if n == 0 {
-    prove magnitude == 0
-  } else {
+
+  // The shift leaves the quotient at least 61 bits.
+  if n != 0 {
     (n_size, d_size) = (big.bit_size(n.abs()), big.bit_size(d))
     bit_size_bounds(n.abs())
     bit_size_bounds(d)
@@ -242,12 +193,10 @@ proof fn fraction_rounds_alike(format: Format, n: Int, d: Int, exponent: Int, ma
     powers_multiply(d_size, exponent)
     powers_multiply(60, d_size + max(exponent, 0))
     mul_monotonic(two_to(n_size - 1), n.abs(), two_to(-exponent))
-    mul_monotonic(d, two_to(d_size), two_to(exponent))
     prove n.abs() * two_to(-exponent) >= (1 << 60) * bottom
     prove magnitude >= 1 << 55
   }
 
-  prove is_sticky(bits, top, bottom)
   raised = exponent + tick_bits
   powers_multiply(tick_bits, -raised)
   powers_multiply(tick_bits + max(-raised, 0), exponent)

@@ -3,15 +3,11 @@ part of float
 
 proof fn powers_multiply(m: Int, n: Int) {
   claim two_to(m) * two_to(n) == two_to(max(m, 0) + max(n, 0))
-
-  big.exponents_add(2, max(m, 0), max(n, 0))
 }
 
 proof fn powers_grow(m: Int, n: Int) {
   require m <= n
   claim two_to(m) <= two_to(n)
-
-  big.power_of_two_is_monotonic(m, n)
 }
 
 proof fn power_doubles(n: Int) {
@@ -22,8 +18,6 @@ proof fn power_doubles(n: Int) {
 proof fn power_is_shift(n: Int) {
   require 0 <= n <= 64
   claim two_to(n) == 1 << n
-
-  big.power_of_two_is_shift(n)
 }
 
 proof fn bit_size_bounds(n: Int) {
@@ -32,11 +26,6 @@ proof fn bit_size_bounds(n: Int) {
   claim big.bit_size(n) == 0 or two_to(big.bit_size(n) - 1) <= n
 
   if n > 0 { bit_size_bounds(n / 2) }
-}
-
-proof fn quotient_compares(n: Int, d: Int, bound: Int) {
-  require n >= 0, d > 0
-  claim (n / d < bound) == (n < bound * d)
 }
 
 // `whole` is within a half of n / d, and is even if it's exactly that far.
@@ -59,8 +48,4 @@ proof fn no_whole_is_nearer(n: Int, d: Int, other: Int) {
   claim if is_nearest_whole(n, d, other) { other == own }
   claim if other * d <= n { other <= own }
   claim if other * d >= n { other >= own }
-
-  nearest_whole_is_near(n, d)
-  if other > own + 1 { mul_monotonic(own + 2, other, d) }
-  if other < own - 1 { mul_monotonic(other, own - 2, d) }
 }

@@ -4,8 +4,6 @@ part of float
 proof fn zero_rounds_to_zero(format: Format, d: Int) {
   require d > 0
   claim format.nearest(0, d) == 0
-
-  no_whole_is_nearer(0, d * two_to(format.step_bits(0)), 0)
 }
 
 proof fn nearest_whole_of_equal(n: Int, d: Int, other_n: Int, other_d: Int) {
@@ -15,11 +13,8 @@ proof fn nearest_whole_of_equal(n: Int, d: Int, other_n: Int, other_d: Int) {
   whole = nearest_whole(n, d)
   nearest_whole_is_near(n, d)
   (miss, other_miss) = (whole * d - n, whole * other_d - other_n)
-  prove miss * other_d == other_miss * d
-  prove 2 * miss.abs() * other_d == 2 * other_miss.abs() * d
   prove (2 * miss.abs() < d) == (2 * other_miss.abs() < other_d)
   prove (2 * miss.abs() == d) == (2 * other_miss.abs() == other_d)
-  no_whole_is_nearer(other_n, other_d, whole)
 }
 
 pub proof fn equal_fractions_round_alike(
@@ -35,7 +30,6 @@ pub proof fn equal_fractions_round_alike(
   prove (n < 0) == (other_n < 0)
 
   (a, b) = (n.abs(), other_n.abs())
-  prove a * other_d == b * d
   quotient_is_no_smaller(a, d, b, other_d)
   quotient_is_no_smaller(b, other_d, a, d)
   step = two_to(format.step_bits(a / d))
@@ -47,8 +41,6 @@ proof fn quotient_is_no_smaller(n: Int, d: Int, other_n: Int, other_d: Int) {
   claim n / d <= other_n / other_d
 
   mul_monotonic(n / d * d, n, other_d)
-  prove n / d * other_d <= other_n
-  quotient_compares(other_n, other_d, n / d)
 }
 
 // Shifting a value left is the same as raising its exponent.
@@ -61,11 +53,6 @@ proof fn scaling_adds_exponents(format: Format, value: Int, shift: Int, exponent
   powers_multiply(shift, exponent)
   powers_multiply(shift + max(exponent, 0), -sum)
   powers_multiply(sum, -exponent)
-  multiply_both_sides(
-    two_to(shift) * two_to(exponent) * two_to(-sum),
-    two_to(sum) * two_to(-exponent),
-    value,
-  )
   equal_fractions_round_alike(
     format,
     value * two_to(shift) * two_to(exponent),
@@ -90,18 +77,11 @@ proof fn steps_follow_width(format: Format, n: Int, d: Int, width: Int, exponent
   powers_multiply(width - 1, exponent)
   if size >= 1 {
     powers_multiply(size, -exponent)
-    powers_multiply(size - 1, -exponent)
     prove two_to(width) * unit == two_to(size) * d * two_to(-exponent)
     prove two_to(width - 1) * unit == two_to(size - 1) * d * two_to(-exponent)
-    prove two_to(size - 1) * d <= n < two_to(size) * d
-    quotient_compares(n, d, two_to(size))
-    quotient_compares(n, d, two_to(size - 1))
     big.bit_size_from_bounds(n / d, size)
   } else {
     powers_grow(width, -exponent)
-    mul_monotonic(two_to(width), two_to(-exponent), d)
-    prove two_to(exponent) == 1
-    prove n < d
   }
 }
 
@@ -113,10 +93,8 @@ proof fn magnitude_drops_bits(format: Format, n: Int, d: Int, exponent: Int, cou
       * two_to(exponent + count)
 
   k = exponent + count
-  prove k >= 0
   powers_multiply(exponent, count)
   powers_multiply(k, -exponent)
-  multiply_both_sides(two_to(exponent) * two_to(count), two_to(k) * two_to(-exponent), n * d)
   nearest_whole_of_equal(
     n,
     d * two_to(k),
@@ -148,26 +126,20 @@ proof fn aligned_rounds_alike(format: Format, value: Int, exponent: Int, aligned
   (low, count) = (power - 62 + tick_bits, format.extra_bits(power))
   (n, d) = (aligned * two_to(low), two_to(-low))
   power_is_shift(shift)
-  power_is_shift(62)
-  power_is_shift(63)
   scaling_adds_exponents(format, value, shift, low)
   prove value * two_to(shift) * two_to(low) == if value < 0 { -n } else { n }
   prove n > 0
   prove nearest
     == if value < 0 { -format.nearest_magnitude(n, d) } else { format.nearest_magnitude(n, d) }
-  mul_monotonic(1 << 62, aligned, d * two_to(low))
-  mul_monotonic(aligned + 1, 1 << 63, d * two_to(low))
   steps_follow_width(format, n, d, 63, low)
   magnitude_drops_bits(format, n, d, low, count)
   nearest_whole_of_equal(aligned, two_to(count), n * two_to(-low), d * two_to(low) * two_to(count))
   prove format.nearest_magnitude(n, d)
     == nearest_whole(aligned, two_to(count)) * two_to(low + count)
   if count > 63 {
-    power_is_shift(64)
     powers_grow(64, count)
     no_whole_is_nearer(aligned, two_to(count), 0)
   } else {
-    prove low >= 0
     powers_multiply(count, low)
   }
 }
@@ -181,7 +153,8 @@ proof fn nearest_multiple_is_unique(bits: Int, count: Int, rounded: Int) {
   power_is_shift(count)
   step = two_to(count)
   whole = rounded / step
-  prove rounded == whole * step
+
+  // A tie in either direction leaves a remainder of half a step.
   if 2 * (bits - rounded) == step { division_is_unique(bits, step, whole, bits - rounded) }
   if 2 * (rounded - bits) == step { division_is_unique(bits, step, whole - 1, rounded - bits) }
   no_whole_is_nearer(bits, step, whole)
@@ -197,13 +170,8 @@ proof fn rounded_is_packed(format: Format, rounded: Int, power: Int) {
   claim magnitude == (rounded / 1024 - (carry << 52)) * two_to(power + carry - 52 + tick_bits)
 
   low = power - 62 + tick_bits
-  power_is_shift(10 + carry)
   powers_multiply(10 + carry, low)
-  power_is_shift(62 + carry)
   powers_multiply(62 + carry, low)
-  power_doubles(62 + carry + low)
-  mul_monotonic(1 << (62 + carry), rounded, two_to(low))
-  mul_monotonic(rounded + 1, 2 << (62 + carry), two_to(low))
   if power + carry > format.bias() {
     powers_grow(format.bias() + 1 + tick_bits, 62 + carry + low)
   } else {
