@@ -69,26 +69,39 @@ On four cores, 20,000 systems of 8 equations in four formats take about 4 second
 equations takes about 10.
 
 ## What's proved, and what's tested
+The proofs start from the numbers and formats that were read, and stop at the results that the report
+is printed from. They're about runs that finish, and don't rule out a crash.
+
 Proved:
 - A trial is called solved exactly when its last answer's residual is within the tolerance, so a
   stalled one never is. That holds because each answer is checked as the program runs, and the check
   is proved to be exact for the decimals that were read.
-- Every combination is tried once. Each trial is filed under its own sample and combination, and ends
-  as it would have if it had factored the matrix for itself.
 - The recommended combination has such an answer to every sample. No combination that solves them all
-  has a lower total cost, and there's a recommendation whenever one of them does.
-- A trial runs no more corrections than you allow, and reports how many it ran, leaving out one that
-  broke down. It says that they ran out only if it made them all.
+  has a lower total cost, and there's a recommendation whenever one of them does. A tie goes to the
+  fewest bits and then to the first, though counting a combination's bits is only tested.
+- Every combination is listed once. Each trial is filed under its own sample and combination, and
+  ends as it would have if it had factored the matrix for itself.
 - In every format, an add, a subtract, a multiply, a divide, a conversion and the loading of a
   decimal each give the float nearest to the exact result, with ties to even. Each overflows exactly
-  when that result is at least half a step past the format's largest float.
+  when that result is at least half a step past the format's largest float. src/nearest.stet has the
+  definitions.
 - An overflow in the factorization or in a trial's arithmetic stops it at once, and the trial is
   reported as an overflow. An input that overflowed is never used.
+- A trial runs no more corrections than you allow, and its count is the number that it ran, leaving
+  out one that broke down. It says that they ran out only if it made them all.
+- No trial factors a matrix. Preparing a sample in a format factors it at most once, and counts
+  whether it did.
 - A factorization's cost is the price of loading the matrix and of each operation that it ran, and a
-  trial pays at least that. The rest of a trial's arithmetic is counted in the same way, in the format
-  that ran it. Adding those up for the trial, with its other inputs, is only tested.
+  trial pays at least that. Each of a trial's own operations is charged at the price of the format
+  that ran it.
 
 Only tested:
-- The elimination, the corrections, and the costs. test/reference.py, which needs Python 3,
-  compares every trial of 250 random studies with a plain model's.
+- That the elimination and the corrections run the right operations, each in the right one of the
+  three formats, and that an answer which repeats is noticed.
+- Adding up a trial's charges, and what it pays for loading its other inputs.
+- That the report's count of factorizations, which is added up across cores, is the number that ran.
 - Reading the input, and printing the report.
+
+test/reference.py, which needs Python 3, compares every trial and every line of the summary with a
+plain model's, on 250 random studies. The floats are also compared with the hardware's singles and
+doubles, and with exact fractions.
