@@ -1,5 +1,5 @@
 // These tests run the real main on a simulated machine.
-import server/scenarios { CommandResult, run_command, start_command }
+import server/scenarios { CommandResult, run_command, start_command, write_file }
 
 const formats = """
   format half   exponent=5 fraction=10 add=1  multiply=1  divide=10  convert=0
@@ -118,6 +118,14 @@ test "a mistake in the input or the options exits with 2" with scenarios {
     expect run_command("-t 1") == refusal("--tolerance has to be at least 0 and below 1")
     expect run_command("-t tiny") == refusal("--tolerance isn't a decimal number")
     expect run_command("formats third -n -1").exit_code == 2
+  })
+}
+
+test "a file whose lines end with CR isn't taken for one long comment" with scenarios {
+  with_tool(() => {
+    write_file("huge", "# Too large for a half.\rsystem huge\r1e9 = 1\r")
+    expect run_command("formats third huge")
+      == refusal("huge, line 1: a line has to end with LF or CR LF")
   })
 }
 
