@@ -67,6 +67,50 @@ test "a mistake in a system is explained" {
     == "4: a has 2 equations, so this needs 2 coefficients, and not 1"
 }
 
+// These are all the ways in which Unicode ends a line.
+table Ending          | characters: Str {
+  lf                  | "\n"
+  cr_lf               | "\r\n"
+  cr                  | "\r"
+  vertical_tab        | "\u{b}"
+  form_feed           | "\u{c}"
+  next_line           | "\u{85}"
+  line_separator      | "\u{2028}"
+  paragraph_separator | "\u{2029}"
+}
+
+type Entry = comment | format | system
+
+test "no format or system is left out in silence, however its lines end" (
+  entries: List<(Entry, Bool)>,
+  ending: Ending,
+) {
+  var lines = List<Text>(), formats = List<Text>(), systems = List<Text>()
+  for i, (entry, has_note) in entries {
+    note = if has_note { " # a note" } else { "" }
+    match entry {
+      :comment => lines.push("# a comment")
+      :format => {
+        lines.push(half_line.replace("half", "f{i}") + note)
+        formats.push("f{i}")
+      }
+      :system => {
+        lines.extend(["system s{i}{note}", "3 = 1{note}"])
+        systems.push("s{i}")
+      }
+    }
+  }
+
+  text = lines.join(ending.characters)
+  if ending is :lf | :cr_lf or lines.size <= 1 {
+    study = read(text)
+    expect study.candidates.map(candidate => candidate.name) == formats
+    expect study.samples.map(sample => sample.name) == systems
+  } else {
+    expect read(text) fails Mistake { line_number: 1, .. }
+  }
+}
+
 test "damaged input is read or refused, and never crashes" (position: u16, new_byte: u8?) {
   var input = copy "{half_line}\nsystem a # note\n4 -1.5 = 1e2\n1 3 = 2\n".bytes
   index = Int(position) % input.size
