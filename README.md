@@ -37,6 +37,7 @@ the options or the input, and 3 if its output was lost.
 
 ## Input
 It reads the files that you name, or else standard input. Formats and systems may come in any order.
+Lines end with LF or CR LF, and a file with any other line break inside a line is refused.
 
     # The bits of exponent and fraction, and the price of each operation.
     format half    exponent=5 fraction=10  add=24 multiply=26  divide=90  convert=8

@@ -36,7 +36,9 @@ pub fn Study.add_file(edit self, text: Str) {
   var lines = List<Line>()
   for index, raw in text.trim_prefix("\u{feff}").lines() {
     (content, _) = raw.cut('#')
-    if not content.is_blank() { lines.push(Line { number: index + 1, text: content.trim() }) }
+    line = Line { number: index + 1, text: content.trim() }
+    if has_line_break(raw.trim()) { fail line.mistake("a line has to end with LF or CR LF") }
+    if not line.text.is_empty() { lines.push(line) }
   }
 
   var at = 0
@@ -55,6 +57,11 @@ pub fn Study.add_file(edit self, text: Str) {
       else => fail line.mistake("expected a line that begins with `format` or `system`")
     }
   }
+}
+
+// An editor may show what follows one of these as a new line, so a comment mustn't hide it.
+fn has_line_break(text: Str) -> Bool {
+  text.chars.any(c => c is '\r' | '\u{b}' | '\u{c}' | '\u{85}' | '\u{2028}' | '\u{2029}')
 }
 
 fn Line.is_heading(self) -> Bool { @text.words().first() is some("format" | "system") }
