@@ -38,3 +38,14 @@ test "a tolerance is at least 0 and less than 1" {
   expect Tolerance.of(number_of(each("0", "1e-30", "0.999"))) is not none
   expect Tolerance.of(number_of(each("-1e-9", "1", "25"))) is none
 }
+
+// How many bits the system keeps for its numbers.
+fn System.bit_count(self) -> Int {
+  @equations.sum(equation => {
+    (equation.coefficients + [equation.constant]).sum(x => x.magnitude.bit_length())
+  })
+}
+
+test "one tiny number doesn't make all the others long" {
+  expect system_of("1 1e-9999 1; 1 1 1").bit_count() == 6
+}
