@@ -49,3 +49,16 @@ fn System.bit_count(self) -> Int {
 test "one tiny number doesn't make all the others long" {
   expect system_of("1 1e-9999 1; 1 1 1").bit_count() == 6
 }
+
+type Power = Int where -9999 <= it <= 9999
+type Side = Int where 1 <= it <= 3
+
+test "a system takes no more room than its numbers do apart" (
+  size: Side,
+  drawn: [(Int, Power); 12],
+) {
+  words = drawn[..size * (size + 1)].map(((digits, power)) => "{digits}e{power}")
+  rows = words.chunks(size + 1).map(row => row.join(" ")).join(";")
+  expect system_of(rows).bit_count()
+    <= words.sum(word => number_of(word).digits.magnitude.bit_length())
+}
