@@ -1,11 +1,9 @@
 // What the device does with one system: it factors, solves, measures the residual and corrects.
 // It never sees an exact residual, and has no say in whether an answer is good.
-import big
 import ./exact { System }
 import ./float { Float, Format, Overflow }
 import ./loading { is_loaded, is_matrix_loaded, load, load_matrix }
 import ./lu { Factors, Matrix, ZeroPivot }
-import ./number
 import ./unit { Candidate, Cost, Unit }
 
 // A combination of precisions. Each field is a position in the list of candidates.
@@ -38,11 +36,10 @@ type Factoring = done(Factored) | failed(Breakdown)
 
 // Each of the system's numbers was rounded once, straight from its exact value.
 pub spec fn Prepared.holds(self, system: System, candidate: Candidate) -> Bool {
-  denominator = big.power(10, system.places)
   constants = system.equations.map(equation => equation.constant)
   @candidate == candidate
-    and is_matrix_loaded(@matrix, candidate.format, system, denominator)
-    and is_loaded(@constants, candidate.format, constants, denominator)
+    and is_matrix_loaded(@matrix, candidate.format, system)
+    and is_loaded(@constants, candidate.format, constants)
 }
 
 // Why there are no factors, if there aren't.
@@ -61,9 +58,8 @@ pub fn prepare(system: System, candidate: Candidate) -> Prepared {
   claim never uses Format.round except [load, Unit.subtract_product, Unit.divide]
 
   format = candidate.format
-  denominator = number.power_of_ten(system.places)
-  matrix = load_matrix(format, system, denominator)
-  constants = load(format, system.equations.map(equation => equation.constant), denominator)
+  matrix = load_matrix(format, system)
+  constants = load(format, system.equations.map(equation => equation.constant))
 
   var unit = Unit.new(candidate), factorizations: Size = 0
   unit.charge_for_loading(system.size() * system.size())

@@ -42,7 +42,7 @@ test "a tolerance is at least 0 and less than 1" {
 // How many bits the system keeps for its numbers.
 fn System.bit_count(self) -> Int {
   @equations.sum(equation => {
-    (equation.coefficients + [equation.constant]).sum(x => x.magnitude.bit_length())
+    (equation.coefficients + [equation.constant]).sum(x => x.digits.magnitude.bit_length())
   })
 }
 

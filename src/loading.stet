@@ -1,81 +1,51 @@
-// Rounds a system's exact numbers into a format. Each is given as a numerator over one denominator.
-import big { Integer, Nat }
+// Rounds a system's exact numbers into a format.
+import big
 import ./exact { System }
 import ./float { Float, Format }
 import ./lu { Matrix }
 import ./number { Number }
 
-pub fn load_matrix(format: Format, system: System, denominator: Nat) -> Matrix? {
-  claim is_matrix_loaded(result, format, system, denominator.value())
+pub fn load_matrix(format: Format, system: System) -> Matrix? {
+  claim is_matrix_loaded(result, format, system)
 
   var rows: Matrix = []
-  for equation in system.equations {
-    rows.push(try load(format, equation.coefficients, denominator))
-  }
-
+  for equation in system.equations { rows.push(try load(format, equation.coefficients)) }
   rows
 }
 
 // Returns none if a number overflows.
-pub fn load(format: Format, numerators: [Integer], denominator: Nat) -> List<Float>? {
-  claim is_loaded(result, format, numerators, denominator.value())
+pub fn load(format: Format, numbers: [Number]) -> List<Float>? {
+  claim is_loaded(result, format, numbers)
 
-  numerators.map(numerator => format.round_fraction(numerator, denominator)) catch _ { none }
+  numbers.map(x => format.round_fraction(x.digits, number.power_of_ten(x.places))) catch _ { none }
 }
 
-pub spec fn is_matrix_loaded(
-  loaded: Matrix?,
-  format: Format,
-  system: System,
-  denominator: Int,
-) -> Bool {
+pub spec fn is_matrix_loaded(loaded: Matrix?, format: Format, system: System) -> Bool {
   match loaded {
     some(rows) => rows.size == system.equations.size and every i, equation in system.equations {
-      are_nearest(rows[i], format, equation.coefficients, denominator)
+      are_nearest(rows[i], format, equation.coefficients)
     }
-    none => any equation in system.equations {
-      has_overflow(format, equation.coefficients, denominator)
-    }
+    none => any equation in system.equations { has_overflow(format, equation.coefficients) }
   }
 }
 
-pub spec fn is_loaded(
-  loaded: List<Float>?,
-  format: Format,
-  numerators: [Integer],
-  denominator: Int,
-) -> Bool {
+pub spec fn is_loaded(loaded: List<Float>?, format: Format, numbers: [Number]) -> Bool {
   match loaded {
-    some(xs) => are_nearest(xs, format, numerators, denominator)
-    none => has_overflow(format, numerators, denominator)
+    some(xs) => are_nearest(xs, format, numbers)
+    none => has_overflow(format, numbers)
   }
 }
 
-spec fn are_nearest(xs: [Float], format: Format, numerators: [Integer], denominator: Int) -> Bool {
-  xs.size == numerators.size and every j, numerator in numerators {
-    xs[j].ticks() == format.nearest(numerator.value() * float.one(), denominator)
-      and not format.overflows(xs[j].ticks())
+spec fn are_nearest(xs: [Float], format: Format, numbers: [Number]) -> Bool {
+  xs.size == numbers.size and every j, x in numbers {
+    xs[j].ticks() == nearest(format, x) and not format.overflows(xs[j].ticks())
   }
 }
 
-spec fn has_overflow(format: Format, numerators: [Integer], denominator: Int) -> Bool {
-  any numerator in numerators {
-    format.overflows(format.nearest(numerator.value() * float.one(), denominator))
-  }
+spec fn has_overflow(format: Format, numbers: [Number]) -> Bool {
+  any x in numbers { format.overflows(nearest(format, x)) }
 }
 
-// A system keeps its numbers times a power of ten, which doesn't change what they round to.
-pub proof fn rounds_as_written(format: Format, written: Number, whole: Integer, places: Size) {
-  require written.is_scaled_to(whole, places)
-  claim format.nearest(whole.value() * float.one(), big.power(10, places))
-    == format.nearest(written.digits.value() * float.one(), big.power(10, written.places))
-
-  big.exponents_add(10, places - written.places, written.places)
-  float.equal_fractions_round_alike(
-    format,
-    whole.value() * float.one(),
-    big.power(10, places),
-    written.digits.value() * float.one(),
-    big.power(10, written.places),
-  )
+spec fn nearest(format: Format, x: Number) -> Int {
+  format.nearest(x.digits.value() * float.one(), big.power(10, x.places))
 }

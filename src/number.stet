@@ -14,12 +14,14 @@ pub table Unreadable | message: Text {
   huge_exponent      | "has an exponent outside -9999 to 9999"
 }
 
+pub fn zero() -> Number { Number { digits: Integer.from_int(0), places: 0 } }
+
 // Reads text such as 12, -0.5 or 1.2e-7.
 pub fn parse(text: Str) -> Number {
   written = decimal.split(text) else fail Unreadable.not_a_number
   if written.exponent.abs() > max_exponent { fail Unreadable.huge_exponent }
   (significant, power) = written.significant()
-  if significant.is_empty() { return Number { digits: Integer.from_int(0), places: 0 } }
+  if significant.is_empty() { return zero() }
 
   magnitude = Nat.parse_decimal(significant, system.no_limit) else panic("these are all digits")
   whole = magnitude.mul(power_of_ten(max(power, 0)))
@@ -32,19 +34,77 @@ pub fn parse(text: Str) -> Number {
 pub fn power_of_ten(n: Size) -> Nat {
   claim result.value() == big.power(10, n)
 
-  Nat.from_u64(10).pow(n)
+  if n <= 19 { Nat.from_u64(u64(10).pow(n)) } else { Nat.from_u64(10).pow(n) }
 }
 
 // Returns the number times 10^places, which has to be enough to make it whole.
-pub fn Number.scaled(self, places: Size) -> Integer {
+fn Number.scaled(self, places: Size) -> Integer {
   require places >= @places
-  claim @is_scaled_to(result, places)
+  claim result.value() == @times_ten_to(places)
 
   @digits.mul(power_of_ten(places - @places).to_integer())
 }
 
-pub spec fn Number.is_scaled_to(self, whole: Integer, places: Int) -> Bool {
-  places >= @places and whole.value() == @digits.value() * big.power(10, places - @places)
+// `places` has to be at least the number's own.
+pub spec fn Number.times_ten_to(self, places: Int) -> Int {
+  @digits.value() * big.power(10, places - @places)
+}
+
+// Returns the number times significand * 2^exponent.
+pub fn Number.times_binary(self, significand: Int, exponent: Size) -> Number {
+  claim result.places == @places
+  claim result.digits.value() == @digits.value() * (significand * big.power(2, exponent))
+
+  Number { digits: @digits.mul_int(significand).shl(exponent), places: @places }
+}
+
+pub fn Number.add(self, other: Number) -> Number {
+  claim result.is_sum_of(self, other)
+
+  if @places < other.places { return other.add(self) }
+  if @places == other.places { return Number { ..self, digits: @digits.add(other.digits) } }
+  Number { ..self, digits: @digits.add(other.scaled(@places)) }
+}
+
+pub spec fn Number.is_sum_of(self, a: Number, b: Number) -> Bool {
+  @places == max(a.places, b.places)
+    and @digits.value() == a.times_ten_to(@places) + b.times_ten_to(@places)
+}
+
+pub proof fn sum_holds_at(places: Int, sum: Number, a: Number, b: Number) {
+  require sum.is_sum_of(a, b), places >= sum.places
+  claim sum.times_ten_to(places) == a.times_ten_to(places) + b.times_ten_to(places)
+
+  big.exponents_add(10, sum.places - a.places, places - sum.places)
+  big.exponents_add(10, sum.places - b.places, places - sum.places)
+}
+
+// Returns the one with the largest absolute value.
+pub fn largest(numbers: [Number]) -> Number {
+  require numbers.size > 0
+  claim numbers.has(result) and every x in numbers { x.is_within(result) }
+
+  var found = numbers[0]
+  for x in numbers {
+    (own, other) = x.ratio_to(found)
+    if own.compare(other) > 0 { found = x }
+  }
+
+  found
+}
+
+// Whether its absolute value is at most the other's.
+pub spec fn Number.is_within(self, other: Number) -> Bool {
+  @digits.magnitude.value() * big.power(10, other.places)
+    <= other.digits.magnitude.value() * big.power(10, @places)
+}
+
+// Returns the two numbers' absolute values, on one scale.
+pub fn Number.ratio_to(self, other: Number) -> (Nat, Nat) {
+  (
+    @digits.magnitude.mul(power_of_ten(other.places)),
+    other.digits.magnitude.mul(power_of_ten(@places)),
+  )
 }
 
 // Writes significand * 2^exponent in full. A decimal can always do that, since 2^-n is 5^n / 10^n.

@@ -138,7 +138,7 @@ fn Study.add_system(edit self, heading: Line, name: Str, lines: [Line]) {
   @samples.push(System.new(name, equations))
 }
 
-fn read_equation(line: Line) -> Equation<Number> {
+fn read_equation(line: Line) -> Equation {
   (left, some(right)) =
     line.text.cut('=') else fail line.mistake("expected an equation, such as 4 1 = 2")
   [constant] = right.words().list() else fail line.mistake("expected one number after the =")

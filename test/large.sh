@@ -39,3 +39,9 @@ expect_recommendation 'Tried 24,804 combinations on 3 samples' every_width few
 
 printf 'system extremes\n1e300 1e-9999 = 1e300\n1e-9999 1e300 = 3e299\n' > extremes
 expect_recommendation 'Tried 20 combinations on 1 sample' "$device" extremes
+
+# The first number gets 100,000 more digits, and another is as small as a number can be.
+awk 'NR == 2 { for (i = 0; i < 1000; i++) $1 = $1 sprintf("%0100d", 1) }
+  NR == 3 { $1 = "1e-9999" }
+  { print }' wide > wide_and_long
+expect_recommendation 'Tried 20 combinations on 1 sample' "$device" wide_and_long

@@ -17,13 +17,7 @@ proof fn nearest_whole_of_equal(n: Int, d: Int, other_n: Int, other_d: Int) {
   prove (2 * miss.abs() == d) == (2 * other_miss.abs() == other_d)
 }
 
-pub proof fn equal_fractions_round_alike(
-  format: Format,
-  n: Int,
-  d: Int,
-  other_n: Int,
-  other_d: Int,
-) {
+proof fn equal_fractions_round_alike(format: Format, n: Int, d: Int, other_n: Int, other_d: Int) {
   require d > 0, other_d > 0, n * other_d == other_n * d
   claim format.nearest(n, d) == format.nearest(other_n, other_d)
 
