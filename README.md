@@ -89,7 +89,10 @@ Proved:
 - An overflow in the factorization or in a trial's arithmetic stops it at once, and the trial is
   reported as an overflow. An input that overflowed is never used.
 - A trial runs no more corrections than you allow, and its count is the number that it ran, leaving
-  out one that broke down. It says that they ran out only if it made them all.
+  out one that broke down.
+- A trial doesn't give up early. It says that the corrections ran out only if it made them all, that
+  an answer repeats only if it had already corrected that answer, and that something overflowed only
+  if an operation or an input did. It reports a zero pivot only if the elimination did.
 - No trial factors a matrix. Preparing a sample in a format factors it at most once, and counts
   whether it did.
 - A factorization's cost is the price of loading the matrix and of each operation that it ran, and a

@@ -47,12 +47,17 @@ pub spec fn Prepared.breakdown(self) -> Breakdown? {
   if @factoring is :failed(breakdown) { breakdown } else { none }
 }
 
+// Whether one of the system's numbers is too large for the format.
+pub spec fn Prepared.has_overflowed(self) -> Bool { @matrix is none or @constants is none }
+
 pub fn prepare(system: System, candidate: Candidate) -> Prepared {
   claim result.holds(system, candidate)
   claim result.factoring_cost
     == system.size() * system.size() * candidate.prices.convert + candidate.prices.of_calls()
-  claim if result.matrix is none { result.breakdown() == :overflow(:input) }
-  claim if lu.factor failed Overflow { .. } { result.breakdown() == :overflow(:factorization) }
+  claim (result.breakdown() == :overflow(:input)) == (result.matrix is none)
+  claim (result.breakdown() == :overflow(:factorization)) == (lu.factor failed Overflow { .. })
+  claim (result.breakdown() == :zero_pivot) == (lu.factor failed ZeroPivot { .. })
+  claim (result.breakdown() is none) == (lu.factor returned _)
   claim result.factorizations == lu.factor.calls.size
   claim lu.factor.calls.size <= 1
   claim never uses Format.round except [load, Unit.subtract_product, Unit.divide]

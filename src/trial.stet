@@ -37,6 +37,10 @@ pub fn run(system: System, prepared: [Prepared], mix: Mix, goal: Goal) -> Trial 
     result.corrections == goal.max_corrections
   }
 
+  claim if result.outcome == :stalled(:repeated) {
+    any Device.corrected(_, from) returned _ { result.answer is some(x) and x == from }
+  }
+
   claim (result.outcome is :broke_down(_))
     == (Device.first_answer failed _ or Device.corrected failed _)
   claim before Device.corrected(_, from) { not system.is_solved_by(from, goal.tolerance) }
@@ -46,6 +50,13 @@ pub fn run(system: System, prepared: [Prepared], mix: Mix, goal: Goal) -> Trial 
   claim if Format.round failed _ { result.outcome is :broke_down(:overflow(_)) }
   claim if prepared[mix.factor].breakdown() is some(breakdown) {
     result.outcome == :broke_down(breakdown)
+  }
+
+  // It breaks down for no other reason than those, or an input that's too large.
+  claim if result.outcome is :broke_down(breakdown) {
+    Format.round failed _
+      or prepared[mix.factor].breakdown() == breakdown
+      or breakdown == :overflow(:input) and prepared[mix.residual].has_overflowed()
   }
 
   // All of its arithmetic goes through a unit, which charges for it, and it pays for the
@@ -69,6 +80,9 @@ pub fn run(system: System, prepared: [Prepared], mix: Mix, goal: Goal) -> Trial 
     // Without these, the proofs need a long search.
     invariant corrections == Device.corrected.calls.size and corrections <= goal.max_corrections
     invariant lu.Factors.solve.calls.size <= 1 + corrections and Format.round never failed
+    invariant every x in earlier {
+      any Device.corrected(_, from) returned _ { x == from }
+    }
 
     if earlier.has(answer) {
       outcome = :stalled(:repeated)
