@@ -95,13 +95,13 @@ Proved:
   if an operation or an input did. It reports a zero pivot only if the elimination did.
 - No trial factors a matrix. Preparing a sample in a format factors it at most once, and counts
   whether it did.
-- A factorization's cost is the price of loading the matrix and of each operation that it ran, and a
-  trial pays at least that. Each of a trial's own operations is charged at the price of the format
-  that ran it.
+- A factorization runs in its own format. Its cost is the price of loading the matrix and of each
+  operation that it ran, and a trial pays at least that. Each of a trial's own operations is charged
+  at the price of the format that ran it.
 
 Only tested:
-- That the elimination and the corrections run the right operations, each in the right one of the
-  three formats, and that an answer which repeats is noticed.
+- That the elimination and the corrections run the right operations, that each step of a correction
+  is in the right one of the three formats, and that an answer which repeats is noticed.
 - Adding up a trial's charges, and what it pays for loading its other inputs.
 - That the report's count of factorizations, which is added up across cores, is the number that ran.
 - Reading the input, and printing the report.

@@ -60,6 +60,7 @@ pub fn prepare(system: System, candidate: Candidate) -> Prepared {
   claim (result.breakdown() is none) == (lu.factor returned _)
   claim result.factorizations == lu.factor.calls.size
   claim lu.factor.calls.size <= 1
+  claim before Format.round(format, _, _) { format == candidate.format }
   claim never uses Format.round except [load, Unit.subtract_product, Unit.divide]
 
   format = candidate.format
@@ -115,6 +116,10 @@ pub type Device {
 
 // `prepared` has one system in each of the candidate formats.
 pub fn Device.new(prepared: [Prepared], mix: Mix) -> Device {
+  claim result.factor_unit.is_for(prepared[mix.factor].candidate)
+    and result.answer_unit.is_for(prepared[mix.answer].candidate)
+    and result.residual_unit.is_for(prepared[mix.residual].candidate)
+
   Device {
     mix,
     factor_format: prepared[mix.factor],

@@ -38,7 +38,13 @@ pub spec fn Unit.has_paid_since(self, earlier: Unit) -> Bool {
     and @spent == earlier.spent + @prices.of_calls()
 }
 
+pub spec fn Unit.is_for(self, candidate: Candidate) -> Bool {
+  @format == candidate.format and @prices == candidate.prices
+}
+
 pub fn Unit.new(candidate: Candidate) -> Unit {
+  claim result.is_for(candidate) and result.spent == 0
+
   Unit { format: candidate.format, prices: candidate.prices }
 }
 
