@@ -49,6 +49,28 @@ test "the tolerance and the limit on corrections change the recommendation" with
   })
 }
 
+test "by default the tolerance is 1e-6, and a trial may make 20 corrections" with scenarios {
+  half = "format half exponent=5 fraction=10 add=1 multiply=1 divide=1 convert=1\n"
+  diverging = "{formats}\nsystem a\n1 1.0004 = 1\n1.0004 1.0006 = 2"
+  with_tool(() => {
+    // A half rounds both coefficients to 1, and so answers 1.
+    expect run_command("", input: "{half}system a\n0.999999 = 1").exit_code == 0
+    expect run_command("", input: "{half}system a\n0.999998999999 = 1").exit_code == 1
+    rows = run_command("--details", input: diverging).stdout.lines().map(row => row.words().list())
+    expect rows.any(row => row is ["a", "half", "single", "single", _, "20", _, "stalled:", ..])
+  })
+}
+
+test "the samples in every file are tried" with scenarios {
+  count = each(2, 9)
+  names = List.filled_by(count, i => "s{i}")
+  with_tool(() => {
+    for name in names { write_file(name, "system {name}\n3 = 1") }
+    expect run_command("formats {names.join(" ")}").stdout
+      .starts_with("Tried 4 combinations on {count} samples,")
+  })
+}
+
 test "if nothing solves every sample, each kind of failure is listed" with scenarios {
   input = """
     format half exponent=5 fraction=10 add=1 multiply=1 divide=1 convert=1
