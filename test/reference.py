@@ -178,6 +178,9 @@ def draw_system(rng):
     rows = [[draw(power) for _ in range(size)] + [draw(constant_power)] for _ in range(size)]
     if size > 1 and rng.random() < 0.3:  # Make it singular, or nearly so.
         rows[1][:-1] = [a.replace("e", f".0{rng.randint(0, 9)}e") for a in rows[0][:-1]]
+    elif rng.random() < 0.3:  # Mix in zeros, and numbers of very different sizes.
+        vary = lambda a: rng.choice([a, a, "0", draw(power - rng.randint(1, 30))])
+        rows = [list(map(vary, row)) for row in rows]
     return rows
 
 
