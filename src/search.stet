@@ -67,8 +67,6 @@ fn all_mixes(candidates: [Candidate]) -> List<Mix> {
   var mixes = List<Mix>()
   for factor in 0..candidates.size {
     for answer in 0..candidates.size {
-      invariant lists_mixes_before(mixes, candidates, (factor, answer, 0))
-
       for residual in 0..candidates.size {
         invariant lists_mixes_before(mixes, candidates, (factor, answer, residual))
 

@@ -82,7 +82,6 @@ proof fn nearest_has_fields(format: Format, n: Int, d: Int, is_negative: Bool) {
   (k, f) = (format.step_bits(n / d), format.fraction_bits)
   steps_are_bounded(format, n, d)
   power_doubles(f - 1)
-  power_doubles(f + k)
   powers_multiply(f, k)
   limit_bits = format.bias() + 1 + tick_bits
   if limit_bits <= f + k { powers_grow(limit_bits, f + k) }

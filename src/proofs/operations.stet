@@ -34,7 +34,6 @@ proof fn inexact_magnitude_drops_bits(format: Format, n: Int, d: Int, bits: Int,
   width = big.bit_size(bits)
   bit_size_bounds(bits)
   if width <= 55 { powers_grow(width, 55) }
-  mul_monotonic(two_to(width - 1), bits - 1, unit)
   steps_follow_width(format, n, d, width, exponent)
   magnitude_drops_bits(format, n, d, exponent, count)
   sticky_bit_keeps_side(bits, n * two_to(-exponent), unit, count)
@@ -60,11 +59,6 @@ proof fn sticky_rounds_alike(format: Format, n: Int, d: Int, bits: Int, exponent
   }
 }
 
-proof fn scaling_keeps_sticky(bits: Int, n: Int, d: Int, factor: Int) {
-  require factor > 0, is_sticky(bits, n, d)
-  claim is_sticky(bits, n * factor, d * factor)
-}
-
 // n / d ticks are top / bottom units of 2^exponent, and the operation worked out `bits` of those.
 proof fn result_rounds_alike(
   format: Format,
@@ -78,9 +72,6 @@ proof fn result_rounds_alike(
   require d > 0, bottom > 0, n * two_to(-exponent) * bottom == top * (d * two_to(exponent))
   require is_sticky(bits, top, bottom), bits.abs() >= 1 << 55 or top == bits * bottom
   claim format.nearest(n, d) == format.nearest_scaled(bits, exponent)
-
-  (scaled, unit) = (n * two_to(-exponent), d * two_to(exponent))
-  if top != bits * bottom { scaling_keeps_sticky(bits, top, bottom, unit) }
 
   sticky_rounds_alike(format, n, d, bits, exponent)
 }
@@ -118,7 +109,6 @@ proof fn sum_rounds_alike(format: Format, large: Float, small: Float, narrowed: 
   }
 
   top = large.significand * 512 * two_to(gap) + widened
-  power_is_shift(9)
   powers_multiply(9, low)
   powers_multiply(9, gap + low)
   powers_multiply(gap, low)
@@ -163,7 +153,6 @@ proof fn quotient_rounds_alike(format: Format, a: Float, b: Float, magnitude: In
   prove (a.ticks() * one(), b.ticks()) == if b.significand < 0 { (-n, -d) } else { (n, d) }
 
   prove if a.significand == 0 { magnitude == 0 } else { magnitude >= 1 << 55 }
-  power_is_shift(62)
   powers_multiply(a_bits + tick_bits, -exponent)
   powers_multiply(62, b_bits)
   powers_multiply(62 + b_bits, exponent)

@@ -11,7 +11,6 @@ proof fn nearest_whole_of_equal(n: Int, d: Int, other_n: Int, other_d: Int) {
   claim nearest_whole(n, d) == nearest_whole(other_n, other_d)
 
   whole = nearest_whole(n, d)
-  nearest_whole_is_near(n, d)
   (miss, other_miss) = (whole * d - n, whole * other_d - other_n)
   prove (2 * miss.abs() < d) == (2 * other_miss.abs() < other_d)
   prove (2 * miss.abs() == d) == (2 * other_miss.abs() == other_d)
@@ -71,7 +70,6 @@ proof fn steps_follow_width(format: Format, n: Int, d: Int, width: Int, exponent
   powers_multiply(width - 1, exponent)
   if size >= 1 {
     powers_multiply(size, -exponent)
-    prove two_to(width) * unit == two_to(size) * d * two_to(-exponent)
     prove two_to(width - 1) * unit == two_to(size - 1) * d * two_to(-exponent)
     big.bit_size_from_bounds(n / d, size)
   } else {
@@ -150,7 +148,6 @@ proof fn nearest_multiple_is_unique(bits: Int, count: Int, rounded: Int) {
 
   // A tie in either direction leaves a remainder of half a step.
   if 2 * (bits - rounded) == step { division_is_unique(bits, step, whole, bits - rounded) }
-  if 2 * (rounded - bits) == step { division_is_unique(bits, step, whole - 1, rounded - bits) }
   no_whole_is_nearer(bits, step, whole)
 }
 
