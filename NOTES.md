@@ -4,10 +4,20 @@
 - **How small a residual is a success?** SPEC.md gives no measure. Here the largest entry of
   b - Ax has to be at most the tolerance times the largest entry of b. Unlike a backward error, that
   can't be met by a huge answer to a system that has none. It does give little weight to an equation
-  whose numbers are much smaller than the others', so scale the equations alike.
+  whose numbers are much smaller than the others', so scale the equations alike. For x = 10000 and
+  0.0001y = 0.0001, an answer with y = 0 passes. The alternative is to hold each equation to a share
+  of its own numbers.
 - **When does the device stop correcting?** It can't work out an exact residual. Here a trial stops
   at the first answer that passes, and the exact check is free, so a cost is what a device with a
-  perfect stopping rule would pay.
+  perfect stopping rule would pay. A device that checks its last answer pays for one more residual,
+  and one that always makes the "most corrections" can turn a passing answer into a failing one. The
+  alternative is to search for one fixed count of corrections that passes every sample.
+- **Should the device always scale its residual?** Here it does, even for the first solve, and that
+  can cause an overflow. In halves, x = 0.001 and 0.00001y = 0.001 overflows, though y is only 100.
+  The alternative is to try each combination unscaled too.
+- **May the answer or the residual have fewer fraction bits than the factors?** Here they may not. So
+  factors in halves with an answer in bfloats, which has more range, aren't tried, even where that
+  would be cheapest.
 - **Cheapest in total, or in the worst case?** Here it's the total over all the samples.
 - **How wide can a format be?** Here, as wide as an IEEE double, so that each fits in a machine word.
 
@@ -40,6 +50,10 @@
 - Of equal candidates for a pivot, the first is taken.
 - A residual that grows doesn't end a trial, since it may still shrink.
 - A trial keeps each of its answers to notice a repeat, so its memory grows with its corrections.
+  Every trial's last answer is kept for the report, so memory also grows with samples times
+  combinations.
 - The tolerance is at least 0 and below 1. If b is all zeros, only an exact answer passes.
+- Input is read as UTF-8. In a name, any other byte becomes U+FFFD, so two such names may clash.
+- A file with nothing but comments or blank lines adds nothing, and isn't a mistake.
 - Each format needs all six settings. A name is one word, and no two formats or two systems share
   one. A system can't run on from one file to the next.

@@ -33,7 +33,7 @@ Build it with `stet build`, which writes tmp/main. Then:
 | `--answers` | Also print the recommended combination's answers, with every digit. |
 
 It exits with 0 if it recommends a combination, 1 if none solves every sample, 2 for a mistake in
-the options or the input, and 3 if its output was lost.
+the options or the input, and 3 if its output was lost. A closed pipe ends it quietly with 141.
 
 ## Input
 It reads the files that you name, or else standard input. Formats and systems may come in any order.

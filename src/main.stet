@@ -1,5 +1,5 @@
 // Exits with 0 if it recommends a combination, 1 if none solves every sample, 2 for a mistake in
-// the command line or the input, and 3 if its output was lost.
+// the command line or the input, and 3 if its output was lost, or 141 if that's a closed pipe.
 import cli
 import io
 import system
