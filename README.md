@@ -90,9 +90,9 @@ Proved:
   reported as an overflow. An input that overflowed is never used.
 - A trial runs no more corrections than you allow, and its count is the number that it ran, leaving
   out one that broke down.
-- A trial doesn't give up early. It says that the corrections ran out only if it made them all, that
-  an answer repeats only if it had already corrected that answer, and that something overflowed only
-  if an operation or an input did. It reports a zero pivot only if the elimination did.
+- A trial says that the corrections ran out only if it made them all, that an answer repeats only if
+  it had already corrected that answer, and that something overflowed only if an operation or an
+  input did. It reports a zero pivot only if the elimination did.
 - No trial factors a matrix. Preparing a sample in a format factors it at most once, and counts
   whether it did.
 - A factorization runs in its own format. Its cost is the price of loading the matrix and of each
@@ -101,7 +101,8 @@ Proved:
 
 Only tested:
 - That the elimination and the corrections run the right operations, that each step of a correction
-  is in the right one of the three formats, and that an answer which repeats is noticed.
+  is in the right one of the three formats, that an answer which repeats is noticed, and that a
+  correction depends only on the answer before it, so that stopping at a repeat loses nothing.
 - Adding up a trial's charges, and what it pays for loading its other inputs.
 - That the report's count of factorizations, which is added up across cores, is the number that ran.
 - Reading the input, and printing the report.
