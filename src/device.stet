@@ -148,21 +148,21 @@ pub fn Device.first_answer(edit self) -> List<Float> {
   @solve(constants)
 }
 
-// The result depends on nothing but `answer`.
-pub fn Device.corrected(edit self, answer: [Float]) -> List<Float> {
-  claim if @residual_format.matrix is none { fails :overflow(:input) }
+// Corrects an answer by its residual. The result depends on nothing but those two.
+pub fn Device.corrected(edit self, answer: [Float], residual: [Float]) -> List<Float> {
   claim lu.Factors.solve.calls.size <= 1
   claim before Format.round(_, _, _) { Format.round never failed }
   claim if Format.round failed _ { fails :overflow(_) }
 
-  correction = @solve(@residual(answer))
+  correction = @solve(residual)
   List.filled_by(answer.size, i => @answer_unit.add(answer[i], correction[i])) catch _ {
     fail Breakdown.overflow(:answer)
   }
 }
 
 // Returns b - Ax, in the residual's format.
-fn Device.residual(edit self, answer: [Float]) -> List<Float> {
+pub fn Device.residual(edit self, answer: [Float]) -> List<Float> {
+  claim if @residual_format.matrix is none { fails :overflow(:input) }
   claim before Format.round(_, _, _) { Format.round never failed }
   claim if Format.round failed _ { fails :overflow(_) }
 

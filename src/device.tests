@@ -20,7 +20,7 @@ fn mix(factor: Size, answer: Size, residual: Size) -> Mix { Mix { factor, answer
 fn run(prepared: [Prepared], chosen: Mix, corrections: Size) -> (List<Float>, Cost) {
   var device = Device.new(prepared, chosen)
   var answer = device.first_answer()
-  for _ in 0..corrections { answer = device.corrected(answer) }
+  for _ in 0..corrections { answer = device.corrected(answer, device.residual(answer)) }
   (answer, device.cost())
 }
 

@@ -38,12 +38,12 @@ pub fn run(system: System, prepared: [Prepared], mix: Mix, goal: Goal) -> Trial 
   }
 
   claim if result.outcome == :stalled(:repeated) {
-    any Device.corrected(_, from) returned _ { result.answer is some(x) and x == from }
+    any Device.corrected(_, from, _) returned _ { result.answer is some(x) and x == from }
   }
 
   claim (result.outcome is :broke_down(_))
-    == (Device.first_answer failed _ or Device.corrected failed _)
-  claim before Device.corrected(_, from) { not system.is_solved_by(from, goal.tolerance) }
+    == (Device.first_answer failed _ or Device.residual failed _ or Device.corrected failed _)
+  claim before Device.corrected(_, from, _) { not system.is_solved_by(from, goal.tolerance) }
 
   // An overflow ends the trial at once, and is reported as one.
   claim before Format.round(_, _, _) { Format.round never failed }
@@ -81,7 +81,7 @@ pub fn run(system: System, prepared: [Prepared], mix: Mix, goal: Goal) -> Trial 
     invariant corrections == Device.corrected.calls.size and corrections <= goal.max_corrections
     invariant lu.Factors.solve.calls.size <= 1 + corrections and Format.round never failed
     invariant every x in earlier {
-      any Device.corrected(_, from) returned _ { x == from }
+      any Device.corrected(_, from, _) returned _ { x == from }
     }
 
     if earlier.has(answer) {
@@ -94,7 +94,7 @@ pub fn run(system: System, prepared: [Prepared], mix: Mix, goal: Goal) -> Trial 
       break
     }
 
-    next = simulated.corrected(answer) catch breakdown {
+    next = simulated.corrected(answer, simulated.residual(answer)) catch breakdown {
       outcome = :broke_down(breakdown)
       break
     }
