@@ -1,6 +1,6 @@
 // What the device does with one system: it factors, solves, measures the residual and corrects.
 // It never sees an exact residual, and has no say in whether an answer is good.
-import ./exact { System }
+import ./exact { System, Tolerance }
 import ./float { Float, Format, Overflow }
 import ./loading { is_loaded, is_matrix_loaded, load, load_matrix }
 import ./lu { Factors, Matrix, ZeroPivot }
@@ -146,6 +146,14 @@ pub fn Device.first_answer(edit self) -> List<Float> {
   constants = @residual_format.constants else fail Breakdown.overflow(:input)
   @residual_unit.charge_for_loading(constants.size)
   @solve(constants)
+}
+
+// Returns the largest size that the device accepts in a residual, once it has a first answer.
+pub fn Device.limit(edit self, share: Tolerance) -> Float {
+  constants = @residual_format.constants else panic("the first answer came from these")
+  @residual_unit.multiply(@residual_unit.load(share), float.largest_size(constants)) catch _ {
+    panic("a share rounds to at most 1, so the limit is no larger than a constant")
+  }
 }
 
 // Corrects an answer by its residual. The result depends on nothing but those two.

@@ -1,4 +1,4 @@
-import ./fixtures { double, floats_of, half, single, system_of }
+import ./fixtures { double, floats_of, half, number_of, single, system_of }
 import ./unit { Prices }
 
 const free = Prices { add: 0, multiply: 0, divide: 0, convert: 0 }
@@ -88,4 +88,30 @@ test "a decimal is loaded with one rounding, and not by way of a double" {
   // on.
   halves = prepare_all("2049.00000000000000000001 65519.99999999999999999999")[0]
   expect halves.matrix == [floats_of("2050")] and halves.constants == floats_of("65504")
+}
+
+fn limit_of(rows: Str, chosen: Mix, share: Str) -> List<Float> {
+  prepared = prepare_all(rows)
+  var device = Device.new(prepared, chosen)
+  [device.limit(number_of(share))]
+}
+
+test "the limit is the rounded share times the largest size of a loaded constant" {
+  // In halves, 0.1 is 1638 / 2^14 and 2049 is 2048.
+  expect limit_of("1 0 2047; 0 1 -2049", mix(0, 0, 0), "0.1") == floats_of("204.75")
+  expect limit_of("1 0 -5; 0 1 6", mix(0, 0, 2), "0.25") == floats_of("1.5")
+}
+
+test "a limit may underflow, but can't overflow" {
+  expect limit_of("1 60000", mix(0, 0, 0), "1e-8") == floats_of("0")
+  expect limit_of("1 65504", mix(0, 0, 0), "0.99999") == floats_of("65504")
+}
+
+test "the limit costs one convert and one multiply, in the residual's format" {
+  counted = each(0, 1, 2)
+  prepared = prepare_all("4 1 1; 1 3 2", counted)
+  var device = Device.new(prepared, mix(0, 1, 2))
+  before = device.cost()
+  _ = device.limit(number_of("0.1"))
+  expect device.cost() - before == if counted == 2 { 1_00_01_00 } else { 0 }
 }

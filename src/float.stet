@@ -41,6 +41,21 @@ pub fn Float.negated(self) -> Float { Float { significand: -@significand, expone
 // Returns a key that orders floats by their absolute values.
 pub fn Float.magnitude_key(self) -> (Int, Int) { (@exponent, @significand.abs()) }
 
+// Whether its absolute value is at most the other's.
+pub fn Float.is_within(self, other: Float) -> Bool { @magnitude_key() <= other.magnitude_key() }
+
+// Returns the largest absolute value.
+pub fn largest_size(xs: [Float]) -> Float {
+  var largest = zero
+  for x in xs {
+    if not x.is_within(largest) {
+      largest = if x.significand < 0 { x.negated() } else { x }
+    }
+  }
+
+  largest
+}
+
 // Returns the power of two that the float's leading bit stands for, or none for zero.
 pub fn Float.leading_power(self) -> Int? {
   if @is_zero() { none } else { @exponent + 52 }

@@ -84,6 +84,7 @@ fn Report.failures(self, m: Int) -> Text {
 
 table failure_verb(outcome: Outcome) -> Str? {
   :solved                   => none
+  :stopped_too_soon         => "stops too soon"
   :stalled(_)               => "stalls"
   :broke_down(:overflow(_)) => "overflows"
   :broke_down(:zero_pivot)  => "has a zero pivot"
@@ -133,6 +134,7 @@ fn residual_text(sample: System, answer: [Float]) -> Text {
 fn outcome_text(outcome: Outcome) -> Text {
   match outcome {
     :solved => "solved"
+    :stopped_too_soon => "stopped too soon"
     :stalled(:repeated) => "stalled: the answer repeats"
     :stalled(:out_of_corrections) => "stalled: out of corrections"
     :broke_down(:overflow(stage)) => "overflow in {stage.place}"

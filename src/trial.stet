@@ -1,14 +1,19 @@
-// One combination's attempt at one system: it corrects the answer until the exact judge accepts it,
-// or until it's clear that it won't.
+// One combination's attempt at one system: it corrects the answer until the stopping rule accepts
+// it, or until it's clear that it won't.
 import ./device { Breakdown, Device, Mix, Prepared }
 import ./exact { System, Tolerance }
 import ./float { Float, Format }
 import ./lu
 import ./unit { Cost, Unit }
 
-pub data Goal { tolerance: Tolerance, max_corrections: Size }
+// When the device stops correcting. Under every rule, the exact check judges the answer.
+pub type Stop =
+  | exact             // at the first answer that passes that check, which no real device could run
+  | share(Tolerance)  // once its own residual is within this share of its largest constant
 
-pub type Outcome = solved | stalled(Stall) | broke_down(Breakdown)
+pub data Goal { tolerance: Tolerance, max_corrections: Size, stop: Stop = :exact }
+
+pub type Outcome = solved | stopped_too_soon | stalled(Stall) | broke_down(Breakdown)
 
 // A correction depends only on the answer before it, so once an answer repeats, no later one is
 // new. A residual that merely grows isn't a stall, since it may still shrink.
@@ -17,9 +22,15 @@ pub type Stall = repeated | out_of_corrections
 // `answer` is the last one that the device produced, and `corrections` is how many went into it.
 pub data Trial { outcome: Outcome, answer: List<Float>?, corrections: Size, cost: Cost }
 
-// It's called solved exactly if its answer passes the exact check.
+// It's called solved only if its answer passes the exact check. If that passes, it fails only
+// because a real device wouldn't have stopped there.
 pub spec fn Trial.is_honest(self, system: System, goal: Goal) -> Bool {
-  (@outcome is :solved) == (@answer is some(x) and system.is_solved_by(x, goal.tolerance))
+  passes = @answer is some(x) and system.is_solved_by(x, goal.tolerance)
+  match @outcome {
+    :solved => passes
+    :stopped_too_soon => goal.stop is :share(_) and not passes
+    :stalled(_) | :broke_down(_) => goal.stop is :share(_) or not passes
+  }
 }
 
 // `prepared` has the system in each of the candidate formats.
@@ -32,7 +43,7 @@ pub fn run(system: System, prepared: [Prepared], mix: Mix, goal: Goal) -> Trial 
   claim result.corrections == Device.corrected.calls.size - Int(Device.corrected failed _)
   claim lu.Factors.solve.calls.size <= 1 + goal.max_corrections
 
-  // It doesn't give up early, and it corrects only an answer that has failed the exact check.
+  // It doesn't give up early, and it corrects only an answer that its rule has turned down.
   claim if result.outcome == :stalled(:out_of_corrections) {
     result.corrections == goal.max_corrections
   }
@@ -43,7 +54,9 @@ pub fn run(system: System, prepared: [Prepared], mix: Mix, goal: Goal) -> Trial 
 
   claim (result.outcome is :broke_down(_))
     == (Device.first_answer failed _ or Device.residual failed _ or Device.corrected failed _)
-  claim before Device.corrected(_, from, _) { not system.is_solved_by(from, goal.tolerance) }
+  claim before Device.corrected(_, from, _) {
+    if goal.stop is :exact { not system.is_solved_by(from, goal.tolerance) }
+  }
 
   // An overflow ends the trial at once, and is reported as one.
   claim before Format.round(_, _, _) { Format.round never failed }
@@ -61,7 +74,14 @@ pub fn run(system: System, prepared: [Prepared], mix: Mix, goal: Goal) -> Trial 
 
   // All of its arithmetic goes through a unit, which charges for it, and it pays for the
   // factorization though it doesn't run one.
-  claim never uses Format.round except [Unit.add, Unit.subtract_product, Unit.divide, Unit.convert]
+  claim never uses Format.round except [
+    Unit.add,
+    Unit.multiply,
+    Unit.subtract_product,
+    Unit.divide,
+    Unit.convert,
+    Unit.load,
+  ]
   claim result.cost >= prepared[mix.factor].factoring_cost
   claim device.prepare never called and lu.factor never called
 
@@ -75,13 +95,31 @@ pub fn run(system: System, prepared: [Prepared], mix: Mix, goal: Goal) -> Trial 
     }
   }
 
+  limit: Float? = if goal.stop is :share(share) { simulated.limit(share) } else { none }
   var corrections: Size = 0, outcome: Outcome = :solved, earlier = Set<List<Float>>()
-  while not system.accepts(answer, goal.tolerance) {
+  loop {
     // Without these, the proofs need a long search.
     invariant corrections == Device.corrected.calls.size and corrections <= goal.max_corrections
     invariant lu.Factors.solve.calls.size <= 1 + corrections and Format.round never failed
     invariant every x in earlier {
       any Device.corrected(_, from, _) returned _ { x == from }
+    }
+
+    var tested: List<Float>? = none
+    if limit is some(largest) {
+      residual = simulated.residual(answer) catch breakdown {
+        outcome = :broke_down(breakdown)
+        break
+      }
+
+      if residual.all(x => x.is_within(largest)) {
+        if not system.accepts(answer, goal.tolerance) { outcome = :stopped_too_soon }
+        break
+      }
+
+      tested = residual
+    } else if system.accepts(answer, goal.tolerance) {
+      break
     }
 
     if earlier.has(answer) {
@@ -94,7 +132,7 @@ pub fn run(system: System, prepared: [Prepared], mix: Mix, goal: Goal) -> Trial 
       break
     }
 
-    next = simulated.corrected(answer, simulated.residual(answer)) catch breakdown {
+    next = simulated.corrected(answer, tested else simulated.residual(answer)) catch breakdown {
       outcome = :broke_down(breakdown)
       break
     }

@@ -1,5 +1,6 @@
 // The device's arithmetic in one format, which adds up the price of each operation that it runs.
 import ./float { Float, Format }
+import ./number { Number }
 
 pub type Price = Int where it >= 0
 
@@ -18,7 +19,7 @@ pub type Unit { format: Format, prices: Prices, pub readonly spent: Cost = 0 }
 
   // Each method pays for just the operations that it ran, even if it fails, and runs them in this
   // unit's format.
-  claim every method except [charge_for_loading] { @has_paid_since(old self) }
+  claim every method except [load, charge_for_loading] { @has_paid_since(old self) }
   claim every method { fails == (Format.round failed _) }
   claim every method {
     before Format.round(format, _, _) { format == old @format }
@@ -53,6 +54,11 @@ pub fn Unit.add(edit self, a: Float, b: Float) -> Float {
   @format.add(a, b)
 }
 
+pub fn Unit.multiply(edit self, a: Float, b: Float) -> Float {
+  @spent += @prices.multiply
+  @format.multiply(a, b)
+}
+
 // Returns from - a * b. The product is rounded before it's subtracted, as these are two operations.
 pub inline fn Unit.subtract_product(edit self, from: Float, a: Float, b: Float) -> Float {
   @spent += @prices.multiply
@@ -83,6 +89,14 @@ pub fn Unit.convert(edit self, xs: [Float], scale: Int = 0) -> List<Float> {
     @spent += @prices.convert
     @format.convert(x, scale)
   })
+}
+
+// Rounds an exact number into this format.
+pub fn Unit.load(edit self, x: Number) -> Float {
+  claim @spent == old @spent + @prices.convert
+
+  @charge_for_loading(1)
+  @format.round_fraction(x.digits, number.power_of_ten(x.places))
 }
 
 // Charges for rounding this many inputs into the format, which the simulation does ahead of time.
