@@ -8,7 +8,7 @@ import ./number
 import ./report { Report }
 import ./search
 import ./study { Study }
-import ./trial { Goal }
+import ./trial { Goal, Stop }
 
 // Finds the cheapest mix of float formats that solves your sample systems of linear equations.
 // It reads the files, or else standard input. Write each format on a line such as
@@ -18,12 +18,16 @@ data Options {
   files: List<cli.File>,
   tolerance: Text = "1e-6",  // the largest residual that passes, as a share of the largest constant
   max_corrections: Size = 20,  // how many corrections a trial may make
+  stop: Text = "exact",  // when the device stops correcting: exact, or a share such as 5e-7
   details: Bool,  // first list every trial, with its exact residual
   answers: Bool,  // also print the recommended combination's answers, exactly
 }
 
 Options is cli.Cli {
-  files as "FILE", tolerance as "-t --tolerance SHARE", max_corrections as "-n --max-corrections N"
+  files as "FILE",
+  tolerance as "-t --tolerance SHARE",
+  max_corrections as "-n --max-corrections N",
+  stop as "--stop RULE"
 }
 
 data BadInput { message: Text }
@@ -35,7 +39,18 @@ fn read_goal(options: Options) -> Goal {
 
   tolerance = Tolerance.of(written)
     else fail BadInput { message: "--tolerance has to be at least 0 and below 1" }
-  Goal { tolerance, max_corrections: options.max_corrections }
+  Goal { tolerance, max_corrections: options.max_corrections, stop: read_stop(options.stop) }
+}
+
+fn read_stop(rule: Str) -> Stop {
+  if rule == "exact" { return :exact }
+  written = number.parse(rule) catch problem {
+    fail BadInput { message: "--stop takes exact or a share, and this {problem.message}" }
+  }
+
+  share = Tolerance.of(written)
+    else fail BadInput { message: "--stop takes a share that's at least 0 and below 1" }
+  :share(share)
 }
 
 fn read_study(files: [cli.File]) -> Study {
@@ -66,7 +81,7 @@ fn main() -> u8 {
 
   findings = search.run(input.samples, input.candidates, goal)
   cheapest = findings.cheapest(input.candidates)
-  report = Report.new(input, findings)
+  report = Report.new(input, findings, goal.stop)
   io.with_stdout(add => {
     if options.details { add("{report.details()}\n") }
     add(report.summary(cheapest))

@@ -50,12 +50,12 @@ test "the tolerance and the limit on corrections change the recommendation" with
 }
 
 test "by default the tolerance is 1e-6, and a trial may make 20 corrections" with scenarios {
-  half = "format half exponent=5 fraction=10 add=1 multiply=1 divide=1 convert=1\n"
+  flat_half = "format half exponent=5 fraction=10 add=1 multiply=1 divide=1 convert=1\n"
   diverging = "{formats}\nsystem a\n1 1.0004 = 1\n1.0004 1.0006 = 2"
   with_tool(() => {
     // A half rounds both coefficients to 1, and so answers 1.
-    expect run_command("", input: "{half}system a\n0.999999 = 1").exit_code == 0
-    expect run_command("", input: "{half}system a\n0.999998999999 = 1").exit_code == 1
+    expect run_command("", input: "{flat_half}system a\n0.999999 = 1").exit_code == 0
+    expect run_command("", input: "{flat_half}system a\n0.999998999999 = 1").exit_code == 1
     rows = run_command("--details", input: diverging).stdout.lines().map(row => row.words().list())
     expect rows.any(row => row is ["a", "half", "single", "single", _, "20", _, "stalled:", ..])
   })
@@ -156,5 +156,122 @@ test "a reader that goes away ends the tool with 141" with scenarios {
     process = start_command("formats third")
     process.close_output()
     expect process.wait_for_exit(1m) == 141
+  })
+}
+
+const half = "format half exponent=5 fraction=10 add=24 multiply=26 divide=90 convert=8\n"
+const single = "format single exponent=8 fraction=23 add=90 multiply=160 divide=520 convert=14\n"
+
+test "with a share, the report says how many corrections to allow" with scenarios {
+  input = """
+    {half}{single}
+    system bridge
+      4 1 = 1
+      1 3 = 0.25
+    system pair
+      4 1 = 1
+      1 3 = 2
+    """
+  expected = """
+    sample  factor  answer  residual   cost  corrections  misses by  outcome
+    bridge  half    half    half        734            0          0  solved
+    bridge  half    half    single    1,770            0          0  solved
+    bridge  half    single  single    1,754            0          0  solved
+    bridge  single  single  single    3,624            0          0  solved
+    pair    half    half    half      1,854            2     1.9e-4  stalled: the answer repeats
+    pair    half    half    single    4,546            2     2.2e-4  stalled: the answer repeats
+    pair    half    single  single    3,258            1     1.5e-8  solved
+    pair    single  single  single    3,624            0     1.5e-8  solved
+
+    Tried 4 combinations on 2 samples, from 4 factorizations.
+
+    These solve every sample:
+    factor  answer  residual   cost  most corrections
+    half    single  single    5,012                 1
+    single  single  single    7,248                 0
+
+    These fail on at least one sample:
+    factor  answer  residual  solved  failures
+    half    half    half         1/2  stalls on pair
+    half    half    single       1/2  stalls on pair
+
+    Cheapest: factor in half, answer in single, residual in single, at a cost of 5,012.
+    Allow 1 correction. The dearest sample is pair, at 3,258.
+
+    bridge misses by 0:
+      x1 = 0.25
+      x2 = 0
+
+    pair misses by 1.5e-8:
+      x1 = 0.0909090936183929443359375
+      x2 = 0.63636362552642822265625
+
+    """
+  with_tool(() => {
+    expect run_command("--stop 5e-7 --details --answers", input: input)
+      == CommandResult { stdout: expected }
+  })
+}
+
+test "a share can stop the device too soon, or fail to stop it at a passing answer" with scenarios {
+  input = """
+    {half}
+    system fooled
+      9 6 = 3
+      6 5 = 9
+    system unsure
+      6 2 = 7
+      8 9 = 7
+    system fine
+      4 9 = 4
+      3 4 = 7
+    """
+  expected = """
+    sample  factor  answer  residual   cost  corrections  misses by  outcome
+    fooled  half    half    half        734            0     1.4e-3  stopped too soon
+    unsure  half    half    half      1,294            1     4.6e-4  stalled: the answer repeats
+    fine    half    half    half      1,294            1     2.8e-4  solved
+
+    Tried 1 combination on 3 samples, from 3 factorizations.
+
+    These fail on at least one sample:
+    factor  answer  residual  solved  failures
+    half    half    half         1/3  stops too soon on fooled; stalls on unsure
+
+    No combination solves every sample.
+
+    """
+  with_tool(() => {
+    expect run_command("--stop 5e-4 -t 5e-4 --details", input: input)
+      == CommandResult { exit_code: 1, stdout: expected }
+  })
+}
+
+test "of equally dear samples, the first is named" with scenarios {
+  input = "{half}system small\n2 = 1\nsystem b\n2 0 = 1\n0 2 = 1\nsystem a\n4 0 = 1\n0 4 = 1"
+  with_tool(() => {
+    expect run_command("--stop 0", input: input).stdout
+      .ends_with(".\nAllow 0 corrections. The dearest sample is b, at 734.\n")
+  })
+}
+
+test "--stop exact is the default" with scenarios {
+  with_tool(() => {
+    expect run_command("formats third --details --stop exact")
+      == run_command("formats third --details")
+  })
+}
+
+test "any other rule for stopping exits with 2" with scenarios {
+  out_of_range = refusal("--stop takes a share that's at least 0 and below 1")
+  with_tool(() => {
+    expect run_command("--stop 1", input: "{half}system one\n2 = 1\n") == out_of_range
+    expect run_command("formats third --stop -1e-9") == out_of_range
+    expect run_command("formats third --stop Exact")
+      == refusal("--stop takes exact or a share, and this isn't a decimal number")
+    for rule in ["", "=", " 1e-10000"] {
+      refused = run_command("formats third --stop{rule}")
+      expect refused.exit_code == 2 and refused.stderr.contains("--stop")
+    }
   })
 }

@@ -6,11 +6,13 @@ import ./float { Float }
 import ./number
 import ./search { Findings }
 import ./study { Study }
-import ./trial { Outcome }
+import ./trial { Outcome, Stop }
 
-pub type Report { study: read Study, findings: read Findings }
+pub type Report { study: read Study, findings: read Findings, stop: read Stop }
 
-pub fn Report.new(study: Study, findings: Findings) -> Report { Report { study, findings } }
+pub fn Report.new(study: Study, findings: Findings, stop: Stop) -> Report {
+  Report { study, findings, stop }
+}
 
 // `cheapest` is the position of the mix to recommend.
 pub fn Report.summary(self, cheapest: Int?) -> Text {
@@ -44,11 +46,15 @@ fn Report.passing_table(self, positions: [Int]) -> Text {
   var rows = List<List<Text>>()
   rows.push(["factor", "answer", "residual", "cost", "most corrections"])
   for m in positions {
-    most = @findings.trials.map(row => row[m].corrections).max() else panic("there's a sample")
+    most = @most_corrections(m)
     rows.push(@names(@findings.mixes[m]) + ["{@findings.cost(m)}".with_commas(), "{most}"])
   }
 
   unicode.format_table(rows, [:left, :left, :left, :right, :right])
+}
+
+fn Report.most_corrections(self, m: Int) -> Size {
+  @findings.trials.map(row => row[m].corrections).max() else panic("there's a sample")
 }
 
 fn Report.failing_table(self, positions: [Int]) -> Text {
@@ -147,6 +153,20 @@ fn Report.recommendation(self, cheapest: Int?) -> Text {
   names = @names(@findings.mixes[m])
   cost = "{@findings.cost(m)}".with_commas()
   "Cheapest: factor in {names[0]}, answer in {names[1]}, residual in {names[2]}, at a cost of {cost}.\n"
+    + @advice(m)
+}
+
+// Says what a real device needs in order to run this mix.
+fn Report.advice(self, m: Int) -> Text {
+  verb = match @stop {
+    :exact => return ""
+    :share(_) => "Allow"
+  }
+
+  count = @most_corrections(m).with_noun("correction")
+  dearest = @findings.trials.find_max_by(row => row[m].cost) else panic("there's a sample")
+  cost = "{@findings.trials[dearest][m].cost}".with_commas()
+  "{verb} {count}. The dearest sample is {@study.samples[dearest].name}, at {cost}.\n"
 }
 
 fn Report.names(self, mix: Mix) -> List<Text> {

@@ -28,12 +28,16 @@ def leading_power(x):
 
 
 class Trial:
-    def __init__(self, matrix, constants, mix, tolerance, max_corrections):
+    def __init__(self, matrix, constants, mix, tolerance, max_corrections, stop):
         self.cost, self.corrections, self.answer, self.too_large = 0, 0, None, None
         self.matrix, self.constants = matrix, constants
         self.narrow, self.kept, self.wide = mix
         try:
-            self.outcome = self.refine(tolerance, max_corrections)
+            self.start()
+            if stop == "exact":
+                self.outcome = self.refine(tolerance, max_corrections)
+            else:
+                self.outcome = self.refine_to_share(tolerance, max_corrections, Fraction(stop))
         except Breakdown as breakdown:
             self.outcome = str(breakdown)
 
@@ -102,25 +106,47 @@ class Trial:
         self.stage = "answer"
         return self.convert(self.kept, x, -scale)
 
-    def refine(self, tolerance, max_corrections):
+    def start(self):
         self.factor()
-        [constants] = self.load(self.wide, [self.constants], "constants")
-        matrix = self.narrow_matrix if self.wide == self.narrow else None
-        self.answer, earlier = self.solve(constants), []
+        [self.wide_constants] = self.load(self.wide, [self.constants], "constants")
+        self.wide_matrix = self.narrow_matrix if self.wide == self.narrow else None
+        self.answer, self.earlier = self.solve(self.wide_constants), []
+
+    def residual(self):
+        self.wide_matrix = self.wide_matrix or self.load(self.wide, self.matrix, "wide matrix")
+        self.stage = "residual"
+        x = self.answer if self.wide == self.kept else self.convert(self.wide, self.answer)
+        rows = zip(self.wide_matrix, self.wide_constants)
+        return [self.subtract_products(self.wide, b, a, x) for a, b in rows]
+
+    def correct(self, residual):
+        self.earlier.append(self.answer)
+        change = self.solve(residual)
+        self.answer = [self.run(self.kept, "add", a + b) for a, b in zip(self.answer, change)]
+        self.corrections += 1
+
+    def stall(self, max_corrections):
+        if self.answer in self.earlier:
+            return "stalled: the answer repeats"
+        if self.corrections == max_corrections:
+            return "stalled: out of corrections"
+
+    def refine(self, tolerance, max_corrections):
         while self.miss() > tolerance:
-            if self.answer in earlier:
-                return "stalled: the answer repeats"
-            if self.corrections == max_corrections:
-                return "stalled: out of corrections"
-            earlier.append(self.answer)
-            matrix = matrix or self.load(self.wide, self.matrix, "wide matrix")
-            self.stage = "residual"
-            x = self.answer if self.wide == self.kept else self.convert(self.wide, self.answer)
-            residual = [self.subtract_products(self.wide, b, a, x) for a, b in zip(matrix, constants)]
-            change = self.solve(residual)
-            self.answer = [self.run(self.kept, "add", a + b) for a, b in zip(self.answer, change)]
-            self.corrections += 1
+            if stall := self.stall(max_corrections):
+                return stall
+            self.correct(self.residual())
         return "solved"
+
+    def refine_to_share(self, tolerance, max_corrections, share):
+        self.stage = "limit"  # The program has no such overflow, so one would be a mismatch.
+        [rounded] = self.convert(self.wide, [share])
+        limit = self.run(self.wide, "multiply", rounded * max(map(abs, self.wide_constants)))
+        while max(map(abs, residual := self.residual())) > limit:
+            if stall := self.stall(max_corrections):
+                return stall
+            self.correct(residual)
+        return "solved" if self.miss() <= tolerance else "stopped too soon"
 
 
 def rounded_up(ratio):
@@ -132,8 +158,13 @@ def rounded_up(ratio):
     return math.ceil(ratio / step) * step
 
 
+def count(n, noun):
+    return f"{n:,} {noun}{'' if n == 1 else 's'}"
+
+
 def failures(trials):
     verbs = {"stalled:": "stalls", "overflow": "overflows", "zero": "has a zero pivot"}
+    verbs["stopped"] = "stops too soon"
     samples = {}
     for s, trial in enumerate(trials):
         if trial.outcome != "solved":
@@ -144,7 +175,7 @@ def failures(trials):
     )
 
 
-def summary(trials):
+def summary(trials, stop):
     """Returns the lines below the summary's heading, as cells, and the mix to recommend."""
     names = lambda mix: [f.name for f in mix]
     total = lambda mix: sum(trial.cost for trial in trials[mix])
@@ -166,7 +197,13 @@ def summary(trials):
         lines.append(["factor", "answer", "residual", "solved", "failures"])
         for mix in failing:
             lines.append(names(mix) + [f"{solved(mix)}/{len(trials[mix])}", failures(trials[mix])])
-    return lines + [[""], [verdict]], best
+    lines += [[""], [verdict]]
+    if best and stop != "exact":
+        costs = [trial.cost for trial in trials[best]]
+        most = count(max(trial.corrections for trial in trials[best]), "correction")
+        dearest = f"The dearest sample is s{costs.index(max(costs))}, at {max(costs):,}."
+        lines.append([f"Allow {most}. {dearest}"])
+    return lines, best
 
 
 def draw_system(rng):
@@ -184,7 +221,7 @@ def draw_system(rng):
     return rows
 
 
-def check_study(rng, outcomes):
+def check_study(rng, outcomes, stop):
     widths = [(8, 7), (5, 10), (8, 23), (11, 52), (4, 3), (rng.randint(2, 11), rng.randint(1, 52))]
     choose, highest = rng.sample, None
     if rng.random() < 0.25:  # Repeated widths and few prices make ties.
@@ -202,6 +239,7 @@ def check_study(rng, outcomes):
     for s, rows in enumerate(systems):
         text += f"system s{s}\n" + "".join(f"{' '.join(row[:-1])} = {row[-1]}\n" for row in rows)
     command = [os.environ["PROGRAM"], "--details", "--answers", "-t", tolerance, "-n", str(limit)]
+    command += ["--stop", stop] if stop != "exact" else []
     done = subprocess.run(command, input=text, capture_output=True, text=True)
     lines = done.stdout.splitlines()
 
@@ -215,7 +253,7 @@ def check_study(rng, outcomes):
         matrix = [[Fraction(a) for a in row[:-1]] for row in rows]
         constants = [Fraction(row[-1]) for row in rows]
         for mix in trials:
-            trial = Trial(matrix, constants, mix, Fraction(tolerance), limit)
+            trial = Trial(matrix, constants, mix, Fraction(tolerance), limit, stop)
             trials[mix].append(trial)
             outcomes[f"too large: {trial.too_large}" if trial.too_large else trial.outcome] += 1
             *names, cost, corrections, miss, outcome = next(rest).split(None, 7)
@@ -225,7 +263,6 @@ def check_study(rng, outcomes):
             expect(cost, f"{trial.cost:,}")
     expect(next(rest), "")
 
-    count = lambda n, noun: f"{n:,} {noun}{'' if n == 1 else 's'}"
     factored = {
         (s, mix[0])
         for mix in trials
@@ -234,7 +271,7 @@ def check_study(rng, outcomes):
     }
     tried = f"{count(len(trials), 'combination')} on {count(len(systems), 'sample')}"
     expect(next(rest), f"Tried {tried}, from {count(len(factored), 'factorization')}.")
-    wanted_lines, best = summary(trials)
+    wanted_lines, best = summary(trials, stop)
     for cells in wanted_lines:
         expect(re.split("  +", next(rest)), cells)
     expect(done.returncode, 0 if best else 1)
@@ -254,12 +291,13 @@ def check_study(rng, outcomes):
     expect(list(rest), [])
 
 
-def main():
+def check_rule(stops, endings):
     rng, outcomes = random.Random(1), Counter()
-    for _ in range(int(os.environ.get("STUDIES", 250))):
-        check_study(rng, outcomes)
+    for i in range(int(os.environ.get("STUDIES", 250))):
+        check_study(rng, outcomes, stops[i % len(stops)])
     print(dict(outcomes))
-    assert len(outcomes) == 13, "the studies should reach every ending, a recommendation and a tie"
+    assert len(outcomes) == endings, "the studies should reach every ending, a recommendation and a tie"
 
 
-main()
+check_rule(["exact"], 13)
+check_rule(["0", "0.999", "0.05", "7e-4", "5e-7", "1e-13"], 14)
