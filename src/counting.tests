@@ -3,20 +3,21 @@
 import ./fixtures { double, half, number_of, single, system_of }
 import ./lu
 import ./search
-import ./trial { Goal }
+import ./trial { Goal, Stop }
 import ./unit { Candidate, Prices }
 
-fn factorizations_of_awkward_samples() -> Int {
+fn factorizations_of_awkward_samples(stop: Stop) -> Int {
   tested claim result == lu.factor.calls.size
 
   in_all_three = ["3 1", "1 1e5", "1 2 1; 2 4 1", "1 40000 1; 1 -40000 1"]
   samples = (in_all_three[..] + ["1e5 1", "1e400 1"]).map(rows => system_of(rows))
   prices = Prices { add: 1, multiply: 1, divide: 1, convert: 1 }
   candidates = [half, single, double].map(format => Candidate { name: "any", format, prices })
-  goal = Goal { tolerance: number_of("1e-9"), max_corrections: 20 }
+  goal = Goal { tolerance: number_of("1e-9"), max_corrections: 20, stop }
   search.run(samples, candidates, goal).factorizations
 }
 
 test "a factorization that fails is counted, and a matrix that doesn't load isn't" {
-  expect factorizations_of_awkward_samples() == 4 * 3 + 2
+  expect factorizations_of_awkward_samples(each(:exact, :fixed, :share(number_of("1e-9"))))
+    == 4 * 3 + 2
 }

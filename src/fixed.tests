@@ -9,7 +9,11 @@ fn trials_of(rows: [Str], mix: Mix, tolerance: Str, max_corrections: Size) -> Li
   prices = Prices { add: 1, multiply: 1, divide: 1, convert: 0 }
   candidates = [half, double].map(format => Candidate { name: "any", format, prices })
   prepared = samples.map(sample => candidates.map(candidate => device.prepare(sample, candidate)))
-  run(samples, prepared, mix, Goal { tolerance: number_of(tolerance), max_corrections })
+  run(samples, prepared, mix, Goal {
+    tolerance: number_of(tolerance),
+    max_corrections,
+    stop: :fixed,
+  })
 }
 
 // The first answer costs 1, and each correction costs 4.

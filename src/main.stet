@@ -18,7 +18,7 @@ data Options {
   files: List<cli.File>,
   tolerance: Text = "1e-6",  // the largest residual that passes, as a share of the largest constant
   max_corrections: Size = 20,  // how many corrections a trial may make
-  stop: Text = "exact",  // when the device stops correcting: exact, or a share such as 5e-7
+  stop: Text = "exact",  // when the device stops correcting: exact, fixed or a share such as 5e-7
   details: Bool,  // first list every trial, with its exact residual
   answers: Bool,  // also print the recommended combination's answers, exactly
 }
@@ -44,8 +44,9 @@ fn read_goal(options: Options) -> Goal {
 
 fn read_stop(rule: Str) -> Stop {
   if rule == "exact" { return :exact }
+  if rule == "fixed" { return :fixed }
   written = number.parse(rule) catch problem {
-    fail BadInput { message: "--stop takes exact or a share, and this {problem.message}" }
+    fail BadInput { message: "--stop takes exact, fixed or a share, and this {problem.message}" }
   }
 
   share = Tolerance.of(written)

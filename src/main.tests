@@ -160,6 +160,7 @@ test "a reader that goes away ends the tool with 141" with scenarios {
 }
 
 const half = "format half exponent=5 fraction=10 add=24 multiply=26 divide=90 convert=8\n"
+const bfloat = "format bfloat exponent=8 fraction=7 add=20 multiply=16 divide=60 convert=6\n"
 const single = "format single exponent=8 fraction=23 add=90 multiply=160 divide=520 convert=14\n"
 
 test "with a share, the report says how many corrections to allow" with scenarios {
@@ -247,6 +248,200 @@ test "a share can stop the device too soon, or fail to stop it at a passing answ
   })
 }
 
+test "with fixed, each combination makes its own count of corrections on every sample"
+    with scenarios {
+  input = """
+    {half}{single}
+    system easy
+      2 0 = 1
+      0 4 = 1
+    system bridge
+      4 1 1 = 1
+      1 3 1 = 0.25
+      1 1 5 = 2
+    """
+  expected = """
+    sample  factor  answer  residual    cost  corrections  misses by  outcome
+    easy    half    half    half       2,180            3          0  solved
+    easy    half    half    single     4,732            3          0  solved
+    easy    half    single  single     2,084            1          0  solved
+    easy    single  single  single     2,450            0          0  solved
+    bridge  half    half    half       4,654            3     5.5e-4  stalled: out of corrections
+    bridge  half    half    single    10,324            3     1.3e-4  stalled: out of corrections
+    bridge  half    single  single     4,552            1     2.7e-7  solved
+    bridge  single  single  single     6,122            0     1.9e-8  solved
+
+    Tried 4 combinations on 2 samples, from 4 factorizations.
+
+    These solve every sample:
+    factor  answer  residual   cost  most corrections
+    half    single  single    6,636                 1
+    single  single  single    8,572                 0
+
+    These fail on at least one sample:
+    factor  answer  residual  solved  failures
+    half    half    half         1/2  stalls on bridge
+    half    half    single       1/2  stalls on bridge
+
+    Cheapest: factor in half, answer in single, residual in single, at a cost of 6,636.
+    Always make 1 correction. The dearest sample is bridge, at 4,552.
+
+    """
+  with_tool(() => {
+    expect run_command("--stop fixed -n 3 --details", input: input)
+      == CommandResult { stdout: expected }
+  })
+}
+
+test "a fixed count goes on past one that spoils a passing answer" with scenarios {
+  input = """
+    {half}
+    system swings
+      7 9 = 2
+      4 1 = 4
+    system slow
+      7 9 = 6
+      4 6 = 2
+    """
+  expected = """
+    sample  factor  answer  residual   cost  corrections  misses by  outcome
+    swings  half    half    half      2,740            4     3.7e-4  solved
+    slow    half    half    half      2,740            4     3.3e-4  solved
+
+    Tried 1 combination on 2 samples, from 2 factorizations.
+
+    These solve every sample:
+    factor  answer  residual   cost  most corrections
+    half    half    half      5,480                 4
+
+    Cheapest: factor in half, answer in half, residual in half, at a cost of 5,480.
+    Always make 4 corrections. The dearest sample is swings, at 2,740.
+
+    swings misses by 3.7e-4:
+      x1 = 1.1728515625
+      x2 = -0.68994140625
+
+    slow misses by 3.3e-4:
+      x1 = 2.998046875
+      x2 = -1.6650390625
+
+    """
+  with_tool(() => {
+    expect run_command("--stop fixed -t 5e-4 --details --answers", input: input)
+      == CommandResult { stdout: expected }
+  })
+}
+
+test "if no fixed count solves every sample, the trials are shown at the limit" with scenarios {
+  input = """
+    {half}
+    system swings
+      7 9 = 2
+      4 1 = 4
+    system slow
+      7 9 = 6
+      4 6 = 2
+    """
+  expected = """
+    sample  factor  answer  residual   cost  corrections  misses by  outcome
+    swings  half    half    half      2,180            3     1.3e-3  stalled: out of corrections
+    slow    half    half    half      2,180            3     3.3e-4  solved
+
+    Tried 1 combination on 2 samples, from 2 factorizations.
+
+    These fail on at least one sample:
+    factor  answer  residual  solved  failures
+    half    half    half         1/2  stalls on swings
+
+    No combination solves every sample.
+
+    """
+  with_tool(() => {
+    expect run_command("--stop fixed -t 5e-4 -n 3 --details", input: input)
+      == CommandResult { exit_code: 1, stdout: expected }
+  })
+}
+
+test "a breakdown beyond the fixed count doesn't matter" with scenarios {
+  input = """
+    {bfloat}{half}
+    system stiff
+      131072 = 1024
+    system pair
+      4 1 = 1
+      1 3 = 2
+    """
+  expected = """
+    sample  factor  answer  residual   cost  corrections  misses by  outcome
+    stiff   bfloat  bfloat  bfloat       84            0          0  solved
+    stiff   bfloat  bfloat  half         86            0          0  solved
+    stiff   bfloat  half    half         88            0          0  solved
+    stiff   half    half    half          8            0          -  overflow in the input
+    pair    bfloat  bfloat  bfloat      348            0     4.9e-4  solved
+    pair    bfloat  bfloat  half        352            0     4.9e-4  solved
+    pair    bfloat  half    half        356            0     4.9e-4  solved
+    pair    half    half    half      1,620            2     1.9e-4  solved
+
+    Tried 4 combinations on 2 samples, from 3 factorizations.
+
+    These solve every sample:
+    factor  answer  residual  cost  most corrections
+    bfloat  bfloat  bfloat     432                 0
+    bfloat  bfloat  half       438                 0
+    bfloat  half    half       444                 0
+
+    These fail on at least one sample:
+    factor  answer  residual  solved  failures
+    half    half    half         1/2  overflows on stiff
+
+    Cheapest: factor in bfloat, answer in bfloat, residual in bfloat, at a cost of 432.
+    Always make 0 corrections. The dearest sample is pair, at 348.
+
+    """
+  with_tool(() => {
+    expect run_command("--stop fixed -t 2e-3 -n 2 --details", input: input)
+      == CommandResult { stdout: expected }
+  })
+}
+
+test "a breakdown within the fixed count fails a trial whose answer passed" with scenarios {
+  input = """
+    {bfloat}{half}
+    system stiff
+      131072 = 1024
+    system pair
+      4 1 = 1
+      1 3 = 2
+    """
+  expected = """
+    sample  factor  answer  residual   cost  corrections  misses by  outcome
+    stiff   bfloat  bfloat  bfloat      340            2          0  solved
+    stiff   bfloat  bfloat  half         86            0          0  overflow in the input
+    stiff   bfloat  half    half         88            0          0  overflow in the input
+    stiff   half    half    half          8            0          -  overflow in the input
+    pair    bfloat  bfloat  bfloat    1,148            2     4.9e-4  stalled: out of corrections
+    pair    bfloat  bfloat  half      1,328            2     4.9e-4  stalled: out of corrections
+    pair    bfloat  half    half      1,324            2     5.5e-4  stalled: out of corrections
+    pair    half    half    half      1,620            2     1.9e-4  solved
+
+    Tried 4 combinations on 2 samples, from 3 factorizations.
+
+    These fail on at least one sample:
+    factor  answer  residual  solved  failures
+    bfloat  bfloat  bfloat       1/2  stalls on pair
+    bfloat  bfloat  half         0/2  overflows on stiff; stalls on pair
+    bfloat  half    half         0/2  overflows on stiff; stalls on pair
+    half    half    half         1/2  overflows on stiff
+
+    No combination solves every sample.
+
+    """
+  with_tool(() => {
+    expect run_command("--stop fixed -t 4e-4 -n 2 --details", input: input)
+      == CommandResult { exit_code: 1, stdout: expected }
+  })
+}
+
 test "of equally dear samples, the first is named" with scenarios {
   input = "{half}system small\n2 = 1\nsystem b\n2 0 = 1\n0 2 = 1\nsystem a\n4 0 = 1\n0 4 = 1"
   with_tool(() => {
@@ -268,7 +463,7 @@ test "any other rule for stopping exits with 2" with scenarios {
     expect run_command("--stop 1", input: "{half}system one\n2 = 1\n") == out_of_range
     expect run_command("formats third --stop -1e-9") == out_of_range
     expect run_command("formats third --stop Exact")
-      == refusal("--stop takes exact or a share, and this isn't a decimal number")
+      == refusal("--stop takes exact, fixed or a share, and this isn't a decimal number")
     for rule in ["", "=", " 1e-10000"] {
       refused = run_command("formats third --stop{rule}")
       expect refused.exit_code == 2 and refused.stderr.contains("--stop")

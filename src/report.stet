@@ -160,6 +160,7 @@ fn Report.recommendation(self, cheapest: Int?) -> Text {
 fn Report.advice(self, m: Int) -> Text {
   verb = match @stop {
     :exact => return ""
+    :fixed => "Always make"
     :share(_) => "Allow"
   }
 

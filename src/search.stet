@@ -2,6 +2,7 @@
 import parallel
 import ./device { Mix, Prepared }
 import ./exact { System }
+import ./fixed
 import ./lu
 import ./trial { Goal, Trial }
 import ./unit { Candidate, Cost }
@@ -41,7 +42,9 @@ pub fn run(samples: [System], candidates: [Candidate], goal: Goal) -> Findings {
   claim result.trials.size == samples.size
   claim every s, sample in samples {
     every m, mix in result.mixes {
-      if try_alone(sample, candidates, mix, goal) returns alone { result.trials[s][m] == alone }
+      if goal.stop is not :fixed and try_alone(sample, candidates, mix, goal) returns alone {
+        result.trials[s][m] == alone
+      }
     }
   }
 
@@ -50,9 +53,10 @@ pub fn run(samples: [System], candidates: [Candidate], goal: Goal) -> Findings {
   }
 
   claim result.factorizations <= samples.size * candidates.size
-  claim never uses lu.factor except [try_sample]
+  claim never uses lu.factor except [try_sample, run_fixed]
 
   mixes = all_mixes(candidates)
+  if goal.stop is :fixed { return run_fixed(samples, candidates, mixes, goal) }
   tried = parallel.map(samples, sample => try_sample(sample, candidates, mixes, goal))
   factorizations = tried.sum(each_one => each_one.factorizations)
   var trials = List<List<Trial>>()
@@ -105,6 +109,22 @@ fn try_sample(sample: System, candidates: [Candidate], mixes: [Mix], goal: Goal)
     trials: parallel.map(mixes, mix => trial.run(sample, prepared, mix, goal)),
     factorizations: prepared.sum(each_one => each_one.factorizations),
   }
+}
+
+// A mix's count depends on all the samples, so this prepares them all before it tries any.
+fn run_fixed(
+  samples: [System],
+  candidates: [Candidate],
+  take mixes: List<Mix>,
+  goal: Goal,
+) -> Findings {
+  claim never uses lu.factor except [prepare_all]
+
+  prepared = parallel.map(samples, sample => prepare_all(sample, candidates))
+  factorizations = prepared.sum(formats => formats.sum(each_one => each_one.factorizations))
+  by_mix = parallel.map(mixes, mix => fixed.run(samples, prepared, mix, goal))
+  trials = List.filled_by(samples.size, s => by_mix.map(column => column[s]))
+  Findings { mixes, trials, factorizations }
 }
 
 fn prepare_all(sample: System, candidates: [Candidate]) -> List<Prepared> {

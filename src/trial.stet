@@ -9,6 +9,7 @@ import ./unit { Cost, Unit }
 // When the device stops correcting. Under every rule, the exact check judges the answer.
 pub type Stop =
   | exact             // at the first answer that passes that check, which no real device could run
+  | fixed             // after the same count of corrections on every sample, which fixed.stet finds
   | share(Tolerance)  // once its own residual is within this share of its largest constant
 
 pub data Goal { tolerance: Tolerance, max_corrections: Size, stop: Stop = :exact }
@@ -29,12 +30,14 @@ pub spec fn Trial.is_honest(self, system: System, goal: Goal) -> Bool {
   match @outcome {
     :solved => passes
     :stopped_too_soon => goal.stop is :share(_) and not passes
-    :stalled(_) | :broke_down(_) => goal.stop is :share(_) or not passes
+    :stalled(_) => goal.stop is :share(_) or not passes
+    :broke_down(_) => goal.stop is not :exact or not passes
   }
 }
 
 // `prepared` has the system in each of the candidate formats.
 pub fn run(system: System, prepared: [Prepared], mix: Mix, goal: Goal) -> Trial {
+  require goal.stop is not :fixed
   claim result.is_honest(system, goal)
   claim result.corrections <= goal.max_corrections
 

@@ -36,6 +36,8 @@ class Trial:
             self.start()
             if stop == "exact":
                 self.outcome = self.refine(tolerance, max_corrections)
+            elif stop == "fixed":
+                self.outcome = self.refine_blindly(tolerance, max_corrections)
             else:
                 self.outcome = self.refine_to_share(tolerance, max_corrections, Fraction(stop))
         except Breakdown as breakdown:
@@ -138,6 +140,11 @@ class Trial:
             self.correct(self.residual())
         return "solved"
 
+    def refine_blindly(self, tolerance, count):
+        for _ in range(count):
+            self.correct(self.residual())
+        return "solved" if self.miss() <= tolerance else "stalled: out of corrections"
+
     def refine_to_share(self, tolerance, max_corrections, share):
         self.stage = "limit"  # The program has no such overflow, so one would be a mismatch.
         [rounded] = self.convert(self.wide, [share])
@@ -147,6 +154,17 @@ class Trial:
                 return stall
             self.correct(residual)
         return "solved" if self.miss() <= tolerance else "stopped too soon"
+
+
+def try_mix(systems, mix, tolerance, limit, stop):
+    """Returns each system's trial. With a fixed count, it starts afresh for each count."""
+    for allowed in range(limit + 1) if stop == "fixed" else [limit]:
+        trials = (Trial(*system, mix, tolerance, allowed, stop) for system in systems)
+        if allowed == limit:
+            return list(trials)
+        solved = list(itertools.takewhile(lambda trial: trial.outcome == "solved", trials))
+        if len(solved) == len(systems):
+            return solved
 
 
 def rounded_up(ratio):
@@ -202,7 +220,7 @@ def summary(trials, stop):
         costs = [trial.cost for trial in trials[best]]
         most = count(max(trial.corrections for trial in trials[best]), "correction")
         dearest = f"The dearest sample is s{costs.index(max(costs))}, at {max(costs):,}."
-        lines.append([f"Allow {most}. {dearest}"])
+        lines.append([f"{'Always make' if stop == 'fixed' else 'Allow'} {most}. {dearest}"])
     return lines, best
 
 
@@ -246,15 +264,19 @@ def check_study(rng, outcomes, stop):
     def expect(got, wanted):
         assert got == wanted, f"got {got}, wanted {wanted}, from {command} on\n{text}{done.stderr}"
 
-    mixes = itertools.product(formats, repeat=3)
-    trials = {mix: [] for mix in mixes if mix[0].fraction <= mix[1].fraction <= mix[2].fraction}
+    exact = [
+        ([[Fraction(a) for a in row[:-1]] for row in rows], [Fraction(row[-1]) for row in rows])
+        for rows in systems
+    ]
+    trials = {
+        mix: try_mix(exact, mix, Fraction(tolerance), limit, stop)
+        for mix in itertools.product(formats, repeat=3)
+        if mix[0].fraction <= mix[1].fraction <= mix[2].fraction
+    }
     rest = iter(lines[1:])
-    for s, rows in enumerate(systems):
-        matrix = [[Fraction(a) for a in row[:-1]] for row in rows]
-        constants = [Fraction(row[-1]) for row in rows]
+    for s in range(len(systems)):
         for mix in trials:
-            trial = Trial(matrix, constants, mix, Fraction(tolerance), limit, stop)
-            trials[mix].append(trial)
+            trial = trials[mix][s]
             outcomes[f"too large: {trial.too_large}" if trial.too_large else trial.outcome] += 1
             *names, cost, corrections, miss, outcome = next(rest).split(None, 7)
             expect(names, [f"s{s}"] + [f.name for f in mix])
@@ -300,4 +322,5 @@ def check_rule(stops, endings):
 
 
 check_rule(["exact"], 13)
+check_rule(["fixed"], 12)
 check_rule(["0", "0.999", "0.05", "7e-4", "5e-7", "1e-13"], 14)
