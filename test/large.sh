@@ -16,13 +16,16 @@ systems() {
   }'
 }
 
-# Takes the start of the report's first line, and then the program's arguments.
+# Takes the start of the report's first line, and then the program's arguments. It tries each rule
+# for stopping.
 expect_recommendation() {
   heading=$1
   shift
-  "$PROGRAM" --tolerance 1e-12 "$@" > out
-  grep -q "^$heading" out
-  grep -q '^Cheapest: ' out
+  for rule in exact fixed 5e-13; do
+    "$PROGRAM" --tolerance 1e-12 --stop "$rule" "$@" > out
+    grep -q "^$heading" out
+    grep -q '^Cheapest: ' out
+  done
 }
 
 systems 5000 8 > many
@@ -45,3 +48,6 @@ awk 'NR == 2 { for (i = 0; i < 1000; i++) $1 = $1 sprintf("%0100d", 1) }
   NR == 3 { $1 = "1e-9999" }
   { print }' wide > wide_and_long
 expect_recommendation 'Tried 20 combinations on 1 sample' "$device" wide_and_long
+
+# No count suits the narrow formats here, so they make every correction that's allowed.
+expect_recommendation 'Tried 20 combinations on 3 samples' --max-corrections 20000 "$device" few

@@ -6,6 +6,11 @@ examples=$(dirname "$0")/../examples
 "$PROGRAM" "$examples/device.txt" "$examples/samples.txt" > out
 grep -q '^Cheapest: factor in bfloat, answer in single, residual in single' out
 
+"$PROGRAM" --stop fixed "$examples/device.txt" "$examples/samples.txt" > out
+grep -qx 'Always make 3 corrections. The dearest sample is rod, at 159,312.' out
+"$PROGRAM" --stop 5e-7 "$examples/device.txt" "$examples/samples.txt" > out
+grep -qx 'Allow 3 corrections. The dearest sample is rod, at 195,486.' out
+
 expect_exit() {
   expected=$1
   shift
