@@ -131,6 +131,10 @@ pub fn Device.new(prepared: [Prepared], mix: Mix) -> Device {
   }
 }
 
+pub spec fn Device.total(self) -> Int {
+  @factor_format.factoring_cost + @factor_unit.spent + @answer_unit.spent + @residual_unit.spent
+}
+
 // A real device has to factor the matrix itself, so every trial pays for the shared factorization.
 pub fn Device.cost(self) -> Cost {
   @factor_format.factoring_cost + @factor_unit.spent + @answer_unit.spent + @residual_unit.spent

@@ -37,6 +37,67 @@ pub fn try_alone(sample: System, candidates: [Candidate], mix: Mix, goal: Goal) 
   trial.run(sample, candidates.map(candidate => device.prepare(sample, candidate)), mix, goal)
 }
 
+// The same, on a device that always makes `count` corrections. It's none if that wouldn't return.
+pub spec fn try_count(
+  sample: System,
+  candidates: [Candidate],
+  mix: Mix,
+  goal: Goal,
+  count: Int,
+) -> Trial? {
+  prepared = try prepare_alone(sample, candidates)
+  fixed.trial_at(sample, prepared, mix, goal.tolerance, count)
+}
+
+fn prepare_alone(sample: System, candidates: [Candidate]) -> List<Prepared>? {
+  candidates.map(candidate => device.prepare(sample, candidate))
+}
+
+// Mix m's trials are as they would be alone, at one count. That's the limit unless it solves them
+// all.
+pub spec fn Findings.has_one_count(
+  self,
+  m: Int,
+  samples: [System],
+  candidates: [Candidate],
+  goal: Goal,
+) -> Bool {
+  0 <= m < @mixes.size and @trials.size == samples.size and every s, sample in samples {
+    is_solved = every row in @trials { row[m].outcome is :solved }
+    count = if is_solved { @trials[0][m].corrections } else { goal.max_corrections }
+    alone = try_count(sample, candidates, @mixes[m], goal, count)
+    count <= goal.max_corrections and (alone is none or alone == @trials[s][m])
+  }
+}
+
+// If any allowed count would solve every sample, then mix m did, with no more corrections or cost.
+pub spec fn Findings.has_least_count(
+  self,
+  m: Int,
+  samples: [System],
+  candidates: [Candidate],
+  goal: Goal,
+) -> Bool {
+  0 <= m < @mixes.size
+    and @trials.size == samples.size
+    and every count in 0..=goal.max_corrections {
+      would_solve = every sample in samples {
+        try_count(sample, candidates, @mixes[m], goal, count) is some(rival)
+          and rival.outcome is :solved
+      }
+
+      if would_solve {
+        every s, sample in samples {
+          own = @trials[s][m]
+          own.outcome is :solved
+            and own.corrections <= count
+            and try_count(sample, candidates, @mixes[m], goal, count) is some(rival)
+            and own.cost <= rival.cost
+        }
+      }
+    }
+}
+
 pub fn run(samples: [System], candidates: [Candidate], goal: Goal) -> Findings {
   claim lists_every_mix(result.mixes, candidates)
   claim result.trials.size == samples.size
@@ -45,6 +106,13 @@ pub fn run(samples: [System], candidates: [Candidate], goal: Goal) -> Findings {
       if goal.stop is not :fixed and try_alone(sample, candidates, mix, goal) returns alone {
         result.trials[s][m] == alone
       }
+    }
+  }
+
+  claim if goal.stop is :fixed {
+    every m in 0..result.mixes.size {
+      result.has_one_count(m, samples, candidates, goal)
+        and result.has_least_count(m, samples, candidates, goal)
     }
   }
 
@@ -118,7 +186,18 @@ fn run_fixed(
   take mixes: List<Mix>,
   goal: Goal,
 ) -> Findings {
+  require goal.stop is :fixed
   claim never uses lu.factor except [prepare_all]
+  claim result.factorizations <= samples.size * candidates.size
+  claim result.mixes == old mixes and result.trials.size == samples.size
+  claim every m in 0..result.mixes.size {
+    result.has_one_count(m, samples, candidates, goal)
+      and result.has_least_count(m, samples, candidates, goal)
+  }
+
+  claim every s, sample in samples {
+    every each_trial in result.trials[s] { each_trial.is_honest(sample, goal) }
+  }
 
   prepared = parallel.map(samples, sample => prepare_all(sample, candidates))
   factorizations = prepared.sum(formats => formats.sum(each_one => each_one.factorizations))
@@ -208,7 +287,7 @@ pub proof fn no_mix_is_overlooked(
   mix: Mix,
   alone: [Trial],
 ) {
-  require is_allowed(mix, candidates), alone.size == samples.size
+  require goal.stop is not :fixed, is_allowed(mix, candidates), alone.size == samples.size
   require every s, sample in samples {
     try_alone(sample, candidates, mix, goal) returns _
       and try_alone(sample, candidates, mix, goal) == alone[s]
@@ -226,6 +305,40 @@ pub proof fn no_mix_is_overlooked(
     if findings.mixes.find(mix) is some(m) {
       prove every s in 0..samples.size { findings.trials[s][m] == alone[s] }
       prove findings.solves_all(m)
+    }
+  }
+}
+
+// The same for a fixed count: if any allowed mix would solve every sample at any allowed count,
+// then something is recommended, and it costs no more.
+pub proof fn no_count_is_overlooked(
+  samples: [System],
+  candidates: [Candidate],
+  goal: Goal,
+  mix: Mix,
+  count: Size,
+  alone: [Trial],
+) {
+  require goal.stop is :fixed, count <= goal.max_corrections
+  require is_allowed(mix, candidates), alone.size == samples.size
+  require every s, sample in samples { try_count(sample, candidates, mix, goal, count) == alone[s] }
+  require every own in alone { own.outcome is :solved }
+
+  claim if run(samples, candidates, goal) returns findings {
+    if findings.cheapest(candidates) returns chosen {
+      chosen is some(best) and findings.total(best) <= alone.sum(own => own.cost)
+    }
+  }
+
+  if run(samples, candidates, goal) returns findings {
+    if findings.mixes.find(mix) is some(m) {
+      prove findings.has_least_count(m, samples, candidates, goal)
+      prove every s in 0..samples.size {
+        findings.trials[s][m].outcome is :solved and findings.trials[s][m].cost <= alone[s].cost
+      }
+
+      prove findings.solves_all(m)
+      prove findings.total(m) <= alone.sum(own => own.cost)
     }
   }
 }
