@@ -154,9 +154,21 @@ pub fn Device.first_answer(edit self) -> List<Float> {
 
 // Returns the largest size that the device accepts in a residual, once it has a first answer.
 pub fn Device.limit(edit self, share: Tolerance) -> Float {
+  claim @residual_format.constants is some(constants)
+    and is_limit(result, old @residual_unit.format, share, constants)
+
   constants = @residual_format.constants else panic("the first answer came from these")
   @residual_unit.multiply(@residual_unit.load(share), float.largest_size(constants)) catch _ {
     panic("a share rounds to at most 1, so the limit is no larger than a constant")
+  }
+}
+
+// The share, rounded to the format, times the largest size of a constant, and rounded again.
+spec fn is_limit(limit: Float, format: Format, share: Tolerance, constants: [Float]) -> Bool {
+  constants.is_empty() or any largest in constants {
+    size = largest.ticks().abs()
+    limit.ticks() == format.nearest(loading.nearest(format, share) * size, float.one())
+      and every x in constants { x.ticks().abs() <= size }
   }
 }
 

@@ -42,10 +42,19 @@ pub fn Float.negated(self) -> Float { Float { significand: -@significand, expone
 pub fn Float.magnitude_key(self) -> (Int, Int) { (@exponent, @significand.abs()) }
 
 // Whether its absolute value is at most the other's.
-pub fn Float.is_within(self, other: Float) -> Bool { @magnitude_key() <= other.magnitude_key() }
+pub fn Float.is_within(self, other: Float) -> Bool {
+  claim result == (@ticks().abs() <= other.ticks().abs())
+
+  proof keys_order_sizes(self, other)
+  proof keys_order_sizes(other, self)
+  @magnitude_key() <= other.magnitude_key()
+}
 
 // Returns the largest absolute value.
 pub fn largest_size(xs: [Float]) -> Float {
+  claim every x in xs { x.ticks().abs() <= result.ticks() }
+  claim xs.is_empty() or any x in xs { x.ticks().abs() == result.ticks() }
+
   var largest = zero
   for x in xs {
     if not x.is_within(largest) {

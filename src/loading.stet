@@ -46,6 +46,6 @@ spec fn has_overflow(format: Format, numbers: [Number]) -> Bool {
   any x in numbers { format.overflows(nearest(format, x)) }
 }
 
-spec fn nearest(format: Format, x: Number) -> Int {
+pub spec fn nearest(format: Format, x: Number) -> Int {
   format.nearest(x.digits.value() * float.one(), big.power(10, x.places))
 }

@@ -35,6 +35,14 @@ pub spec fn Trial.is_honest(self, system: System, goal: Goal) -> Bool {
   }
 }
 
+// The device's latest residual is this answer's, and was or wasn't all within its limit.
+spec fn has_tested(answer: [Float], is_within: Bool) -> Bool {
+  last Device.limit returned limit
+    and last Device.residual(_, from) returned residual
+    and from == answer
+    and is_within == every x in residual { x.ticks().abs() <= limit.ticks().abs() }
+}
+
 // `prepared` has the system in each of the candidate formats.
 pub fn run(system: System, prepared: [Prepared], mix: Mix, goal: Goal) -> Trial {
   require goal.stop is not :fixed
@@ -59,6 +67,22 @@ pub fn run(system: System, prepared: [Prepared], mix: Mix, goal: Goal) -> Trial 
     == (Device.first_answer failed _ or Device.residual failed _ or Device.corrected failed _)
   claim before Device.corrected(_, from, _) {
     if goal.stop is :exact { not system.is_solved_by(from, goal.tolerance) }
+  }
+
+  // With a share, the device stops exactly when its last answer's residual is within its one limit.
+  claim if goal.stop is :share(_) {
+    Device.limit.calls.size == Int(result.answer is not none)
+      and (result.outcome is :solved | :stopped_too_soon)
+        == (result.answer is some(x) and has_tested(x, true))
+  }
+
+  claim before Device.limit(_, share) { goal.stop == :share(share) }
+  claim before Device.corrected(_, from, _) {
+    if goal.stop is :share(_) { has_tested(from, false) }
+  }
+
+  claim before Device.corrected(_, from, by) {
+    last Device.residual(_, of) returned residual and of == from and residual == by
   }
 
   // An overflow ends the trial at once, and is reported as one.

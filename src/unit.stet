@@ -1,5 +1,6 @@
 // The device's arithmetic in one format, which adds up the price of each operation that it runs.
 import ./float { Float, Format }
+import ./loading
 import ./number { Number }
 
 pub type Price = Int where it >= 0
@@ -14,7 +15,7 @@ pub data Prices { add: Price, multiply: Price, divide: Price, convert: Price }
 pub data Candidate { name: Text, format: Format, prices: Prices }
 
 // An operation that overflows has still been run, so each is charged before its result is known.
-pub type Unit { format: Format, prices: Prices, pub readonly spent: Cost = 0 }
+pub type Unit { pub readonly format: Format, prices: Prices, pub readonly spent: Cost = 0 }
   claim @spent >= 0
 
   // Each method pays for just the operations that it ran, even if it fails, and runs them in this
@@ -94,6 +95,7 @@ pub fn Unit.convert(edit self, xs: [Float], scale: Int = 0) -> List<Float> {
 // Rounds an exact number into this format.
 pub fn Unit.load(edit self, x: Number) -> Float {
   claim @spent == old @spent + @prices.convert
+  claim if succeeds { result.ticks() == loading.nearest(@format, x) }
 
   @charge_for_loading(1)
   @format.round_fraction(x.digits, number.power_of_ten(x.places))

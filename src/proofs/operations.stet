@@ -197,3 +197,14 @@ proof fn fraction_rounds_alike(format: Format, n: Int, d: Int, exponent: Int, ma
   )
   result_rounds_alike(format, n * one(), d, top, bottom, bits, raised)
 }
+
+// Every float but zero has all 53 bits, so a larger exponent means a larger size.
+proof fn keys_order_sizes(a: Float, b: Float) {
+  claim a.ticks().abs() == a.significand.abs() * two_to(a.exponent + tick_bits)
+  claim if a.exponent < b.exponent { a.ticks().abs() < b.ticks().abs() }
+
+  if a.exponent < b.exponent {
+    power_doubles(a.exponent + tick_bits)
+    powers_grow(a.exponent + tick_bits + 1, b.exponent + tick_bits)
+  }
+}
