@@ -1,5 +1,6 @@
 // What the device does with one system: it factors, solves, measures the residual and corrects.
 // It never sees an exact residual, and has no say in whether an answer is good.
+import ./costs { Rates }
 import ./exact { System, Tolerance }
 import ./float { Float, Format, Overflow }
 import ./loading { is_loaded, is_matrix_loaded, load, load_matrix }
@@ -108,10 +109,10 @@ pub type Device {
   factor_unit: Unit,
   answer_unit: Unit,
   residual_unit: Unit,
-  has_residual_matrix: Bool,
+  pub readonly has_residual_matrix: Bool,
 }
   claim every method {
-    @factor_format.factoring_cost == old @factor_format.factoring_cost
+    @factor_format.factoring_cost == old @factor_format.factoring_cost and @rates() == old @rates()
   }
 
 // `prepared` has one system in each of the candidate formats.
@@ -119,6 +120,9 @@ pub fn Device.new(prepared: [Prepared], mix: Mix) -> Device {
   claim result.factor_unit.is_for(prepared[mix.factor].candidate)
     and result.answer_unit.is_for(prepared[mix.answer].candidate)
     and result.residual_unit.is_for(prepared[mix.residual].candidate)
+  claim result.rates() == rates(prepared, mix)
+    and result.total() == prepared[mix.factor].factoring_cost
+  claim result.has_residual_matrix == (mix.residual == mix.factor)
 
   Device {
     mix,
@@ -128,6 +132,27 @@ pub fn Device.new(prepared: [Prepared], mix: Mix) -> Device {
     answer_unit: Unit.new(prepared[mix.answer].candidate),
     residual_unit: Unit.new(prepared[mix.residual].candidate),
     has_residual_matrix: mix.residual == mix.factor,
+  }
+}
+
+pub spec fn rates(prepared: [Prepared], mix: Mix) -> Rates? {
+  factor_format = try prepared.get(mix.factor)
+  answer_format = try prepared.get(mix.answer)
+  residual_format = try prepared.get(mix.residual)
+  Rates {
+    mix,
+    factor: factor_format.candidate.prices,
+    answer: answer_format.candidate.prices,
+    residual: residual_format.candidate.prices,
+  }
+}
+
+pub spec fn Device.rates(self) -> Rates {
+  Rates {
+    mix: @mix,
+    factor: @factor_unit.prices,
+    answer: @answer_unit.prices,
+    residual: @residual_unit.prices,
   }
 }
 
@@ -142,6 +167,10 @@ pub fn Device.cost(self) -> Cost {
 
 pub fn Device.first_answer(edit self) -> List<Float> {
   claim if @residual_format.constants is none { fails }
+  claim if succeeds {
+    @total() == old @total() + @rates().first_answer(result.size)
+  }
+
   claim lu.Factors.solve.calls.size <= 1
   claim before Format.round(_, _, _) { Format.round never failed }
   claim if Format.round failed _ { fails :overflow(_) }
@@ -154,6 +183,7 @@ pub fn Device.first_answer(edit self) -> List<Float> {
 
 // Returns the largest size that the device accepts in a residual, once it has a first answer.
 pub fn Device.limit(edit self, share: Tolerance) -> Float {
+  claim @total() == old @total() + @rates().limit()
   claim @residual_format.constants is some(constants)
     and is_limit(result, old @residual_unit.format, share, constants)
 
@@ -174,12 +204,23 @@ spec fn is_limit(limit: Float, format: Format, share: Tolerance, constants: [Flo
 
 // Corrects an answer by its residual. The result depends on nothing but those two.
 pub fn Device.corrected(edit self, answer: [Float], residual: [Float]) -> List<Float> {
+  require residual.size == answer.size
+  claim if succeeds {
+    result.size == answer.size and @total() == old @total() + @rates().correction(answer.size)
+  }
+
   claim lu.Factors.solve.calls.size <= 1
   claim before Format.round(_, _, _) { Format.round never failed }
   claim if Format.round failed _ { fails :overflow(_) }
 
   correction = @solve(residual)
-  List.filled_by(answer.size, i => @answer_unit.add(answer[i], correction[i])) catch _ {
+  spec before = @answer_unit
+  List.filled_by(answer.size, i => {
+    invariant @answer_unit.prices == before.prices
+      and @answer_unit.spent == before.spent + i * before.prices.add
+
+    @answer_unit.add(answer[i], correction[i])
+  }) catch _ {
     fail Breakdown.overflow(:answer)
   }
 }
@@ -187,19 +228,32 @@ pub fn Device.corrected(edit self, answer: [Float], residual: [Float]) -> List<F
 // Returns b - Ax, in the residual's format.
 pub fn Device.residual(edit self, answer: [Float]) -> List<Float> {
   claim if @residual_format.matrix is none { fails :overflow(:input) }
+  claim if succeeds {
+    loading_cost = if old @has_residual_matrix { 0 } else { @rates().matrix(answer.size) }
+    @has_residual_matrix
+      and @total() == old @total() + loading_cost + @rates().one_residual(answer.size)
+  }
+
   claim before Format.round(_, _, _) { Format.round never failed }
   claim if Format.round failed _ { fails :overflow(_) }
 
   constants = @residual_format.constants else panic("the first answer came from these")
   matrix = @residual_format.matrix else fail Breakdown.overflow(:input)
   if not @has_residual_matrix {
-    @residual_unit.charge_for_loading(matrix.size * matrix.size)
+    @residual_unit.charge_for_loading(answer.size * answer.size)
     @has_residual_matrix = true
   }
 
   {
     x = if @mix.answer == @mix.residual { copy answer } else { @residual_unit.convert(answer) }
-    List.filled_by(x.size, i => @residual_unit.subtract_dot(constants[i], matrix[i], x))
+    spec before = @residual_unit
+    spec row_cost = x.size * (before.prices.multiply + before.prices.add)
+    List.filled_by(x.size, i => {
+      invariant @residual_unit.prices == before.prices
+        and @residual_unit.spent == before.spent + i * row_cost
+
+      @residual_unit.subtract_dot(constants[i], matrix[i], x)
+    })
   } catch _ {
     fail Breakdown.overflow(:residual)
   }
@@ -207,6 +261,10 @@ pub fn Device.residual(edit self, answer: [Float]) -> List<Float> {
 
 // Solves with the factors, and returns the solution in the answer's format.
 fn Device.solve(edit self, constants: [Float]) -> List<Float> {
+  claim if succeeds {
+    result.size == constants.size and @total() == old @total() + @rates().solve(constants.size)
+  }
+
   claim lu.Factors.solve.calls.size <= 1
   claim before Format.round(_, _, _) { Format.round never failed }
   claim if Format.round failed _ { fails :overflow(_) }

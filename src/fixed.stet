@@ -11,14 +11,15 @@ import ./exact { System, Tolerance }
 import ./float { Float, Format }
 import ./lu
 import ./trial { Goal, Outcome, Trial }
-import ./unit { Unit }
+import ./unit { Cost, Unit }
 
 // A trial that can be taken further. It has an answer unless it broke down before its first.
 type Attempt { simulated: Device, answer: List<Float>?, corrections: Size, breakdown: Breakdown? }
 
 fn Attempt.new(prepared: [Prepared], mix: Mix) -> Attempt {
   claim result.corrections == 0 and Device.corrected never called
-  claim result.simulated.total() >= prepared[mix.factor].factoring_cost
+  claim result.has_paid(prepared[mix.factor].factoring_cost)
+    and result.simulated.rates() == device.rates(prepared, mix)
 
   // It breaks down at once at an overflow, and for just the reasons that any trial does.
   claim before Format.round(_, _, _) { Format.round never failed }
@@ -47,6 +48,10 @@ fn Attempt.corrected(take self) -> Attempt {
 
   claim result.corrections == old @corrections + Int(result.breakdown is none)
   claim result.simulated.total() >= old @simulated.total()
+  claim result.simulated.rates() == old @simulated.rates()
+  claim every factoring: Cost {
+    if (old self).has_paid(factoring) { result.has_paid(factoring) }
+  }
 
   // It breaks down only at an overflow, and at once.
   claim before Format.round(_, _, _) { Format.round never failed }
@@ -92,6 +97,8 @@ pub fn run(samples: [System], prepared: [List<Prepared>], mix: Mix, goal: Goal) 
   require prepared.size == samples.size, goal.stop is :fixed
   claim result.size == samples.size
   claim every s, sample in samples { result[s].is_honest(sample, goal) }
+  claim every s, own in result { own.cost >= prepared[s][mix.factor].factoring_cost }
+  claim every s, own in result { own.has_paid(prepared[s], mix, :fixed) }
 
   // All the trials are at one count, which is the limit unless it solves them all.
   spec is_solved = every own in result { own.outcome is :solved }

@@ -1,6 +1,7 @@
 // Gaussian elimination with partial pivoting, in the device's arithmetic.
 //
 // No operation is skipped for a zero, so the cost depends only on the size of the matrix.
+import ./costs
 import ./float { Float, Format, Overflow }
 import ./unit { Unit }
 
@@ -12,6 +13,7 @@ pub data ZeroPivot {}
 // `rows` has U on and above the diagonal, and L's multipliers below it. Its row i came from the
 // matrix's row order[i].
 pub type Factors { rows: Matrix, order: List<Size> }
+  claim @rows.size == @order.size
 
 // Of the candidates for a pivot, it takes the largest, or the first of those if several are equal.
 pub fn factor(edit unit: Unit, take matrix: Matrix) -> Factors {
@@ -55,10 +57,24 @@ fn eliminate(edit unit: Unit, edit row: [Float], pivot_row: [Float]) {
 pub fn Factors.solve(self, edit unit: Unit, constants: [Float]) -> List<Float> {
   require constants.size == @order.size
   claim unit.has_paid_since(old unit)
+  claim if succeeds {
+    result.size == constants.size
+      and unit.spent == old unit.spent + costs.substitution(unit.prices, constants.size)
+  }
 
   var x = @order.map(i => constants[i])
-  for i, row in @rows { x[i] = unit.subtract_dot(x[i], row[..i], x[..i]) }
+  spec n = constants.size
+  spec term = unit.prices.multiply + unit.prices.add
+  for i, row in @rows {
+    invariant 2 * (unit.spent - old unit.spent) == i * (i - 1) * term
+
+    x[i] = unit.subtract_dot(x[i], row[..i], x[..i])
+  }
+
   for i, row in reverse @rows {
+    invariant 2 * (unit.spent - old unit.spent)
+      == (n * (n - 1) + (n - i) * (n - i - 1)) * term + 2 * (n - i) * unit.prices.divide
+
     rest = unit.subtract_dot(x[i], row[i + 1..], x[i + 1..])
     x[i] = unit.divide(rest, row[i])
   }

@@ -43,6 +43,17 @@ spec fn has_tested(answer: [Float], is_within: Bool) -> Bool {
     and is_within == every x in residual { x.ticks().abs() <= limit.ticks().abs() }
 }
 
+// Unless it broke down, its cost is the price of the factorization and of each step after it.
+pub spec fn Trial.has_paid(self, prepared: [Prepared], mix: Mix, stop: Stop) -> Bool {
+  @outcome is :broke_down(_)
+    or @answer is some(x)
+      and device.rates(prepared, mix) is some(rates)
+      and mix.factor < prepared.size
+      and @cost
+        == prepared[mix.factor].factoring_cost
+          + rates.refinement(x.size, @corrections, stop is :share(_))
+}
+
 // `prepared` has the system in each of the candidate formats.
 pub fn run(system: System, prepared: [Prepared], mix: Mix, goal: Goal) -> Trial {
   require goal.stop is not :fixed
@@ -110,6 +121,7 @@ pub fn run(system: System, prepared: [Prepared], mix: Mix, goal: Goal) -> Trial 
     Unit.load,
   ]
   claim result.cost >= prepared[mix.factor].factoring_cost
+  claim result.has_paid(prepared, mix, goal.stop)
   claim device.prepare never called and lu.factor never called
 
   var simulated = Device.new(prepared, mix)
@@ -124,7 +136,15 @@ pub fn run(system: System, prepared: [Prepared], mix: Mix, goal: Goal) -> Trial 
 
   limit: Float? = if goal.stop is :share(share) { simulated.limit(share) } else { none }
   var corrections: Size = 0, outcome: Outcome = :solved, earlier = Set<List<Float>>()
+  spec rates = simulated.rates()
+  spec start_cost = simulated.total()
+  spec n = answer.size
   loop {
+    invariant answer.size == n and simulated.rates() == rates
+    invariant simulated.has_residual_matrix == (mix.residual == mix.factor or corrections > 0)
+    invariant simulated.total()
+      == start_cost + corrections * rates.correction(n) + rates.residuals(n, corrections)
+
     // Without these, the proofs need a long search.
     invariant corrections == Device.corrected.calls.size and corrections <= goal.max_corrections
     invariant lu.Factors.solve.calls.size <= 1 + corrections and Format.round never failed

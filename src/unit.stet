@@ -15,7 +15,11 @@ pub data Prices { add: Price, multiply: Price, divide: Price, convert: Price }
 pub data Candidate { name: Text, format: Format, prices: Prices }
 
 // An operation that overflows has still been run, so each is charged before its result is known.
-pub type Unit { pub readonly format: Format, prices: Prices, pub readonly spent: Cost = 0 }
+pub type Unit {
+  pub readonly format: Format,
+  pub readonly prices: Prices,
+  pub readonly spent: Cost = 0,
+}
   claim @spent >= 0
 
   // Each method pays for just the operations that it ran, even if it fails, and runs them in this
@@ -71,6 +75,9 @@ pub inline fn Unit.subtract_product(edit self, from: Float, a: Float, b: Float) 
 // Returns from - a · b, taking the terms from left to right.
 pub fn Unit.subtract_dot(edit self, from: Float, a: [Float], b: [Float]) -> Float {
   require a.size == b.size
+  claim if succeeds {
+    @spent == old @spent + a.size * (@prices.multiply + @prices.add)
+  }
 
   var rest = from
   for j in 0..a.size { rest = @subtract_product(rest, a[j], b[j]) }
@@ -86,6 +93,10 @@ pub fn Unit.divide(edit self, a: Float, b: Float) -> Float {
 
 // Rounds each number times 2^scale into this format.
 pub fn Unit.convert(edit self, xs: [Float], scale: Int = 0) -> List<Float> {
+  claim if succeeds {
+    result.size == xs.size and @spent == old @spent + xs.size * @prices.convert
+  }
+
   xs.map(x => {
     @spent += @prices.convert
     @format.convert(x, scale)

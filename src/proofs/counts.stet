@@ -4,8 +4,22 @@ part of fixed
 // The attempt is where `count` corrections would have taken it.
 spec fn Attempt.is_at(self, prepared: [Prepared], mix: Mix, count: Int) -> Bool {
   @corrections <= count
+    and mix.factor < prepared.size
+    and @has_paid(prepared[mix.factor].factoring_cost)
+    and @simulated.rates() == device.rates(prepared, mix)
     and (@breakdown is not none or @corrections == count)
     and if attempt_at(prepared, mix, count) is some(alone) { identical(alone, self) }
+}
+
+// It has paid for the factorization, and unless it broke down, for just its corrections since.
+spec fn Attempt.has_paid(self, factoring: Cost) -> Bool {
+  rates = @simulated.rates()
+  @simulated.total() >= factoring
+    and (@breakdown is not none
+      or @answer is some(x)
+        and @simulated.total() == factoring + rates.refinement(x.size, @corrections, false)
+        and @simulated.has_residual_matrix
+          == (rates.mix.residual == rates.mix.factor or @corrections > 0))
 }
 
 // Later counts cost no less, and change nothing after a breakdown.

@@ -1,0 +1,47 @@
+// What a trial has to cost, from the size of its system and its count of corrections. Only claims
+// use this, and it shares no code with the charging.
+import ./device { Mix }
+import ./unit { Prices }
+
+// A mix, with the prices of its three formats.
+pub spec data Rates { mix: Mix, factor: Prices, answer: Prices, residual: Prices }
+
+// Everything after the factorization, for n equations. A device that tests its residual also pays
+// for a limit, and for the residual of its last answer.
+pub spec fn Rates.refinement(self, n: Int, corrections: Int, is_testing: Bool) -> Int {
+  @first_answer(n)
+    + corrections * @correction(n)
+    + @residuals(n, corrections + Int(is_testing))
+    + if is_testing { @limit() } else { 0 }
+}
+
+pub spec fn Rates.first_answer(self, n: Int) -> Int { n * @residual.convert + @solve(n) }
+
+pub spec fn Rates.correction(self, n: Int) -> Int { @solve(n) + n * @answer.add }
+
+pub spec fn Rates.limit(self) -> Int { @residual.convert + @residual.multiply }
+
+pub spec fn Rates.residuals(self, n: Int, count: Int) -> Int {
+  is_loading = count > 0 and @mix.residual != @mix.factor
+  count * @one_residual(n) + if is_loading { @matrix(n) } else { 0 }
+}
+
+pub spec fn Rates.matrix(self, n: Int) -> Int { n * n * @residual.convert }
+
+pub spec fn Rates.one_residual(self, n: Int) -> Int {
+  opaque
+
+  widening = if @mix.answer == @mix.residual { 0 } else { n * @residual.convert }
+  widening + n * n * (@residual.multiply + @residual.add)
+}
+
+pub spec fn Rates.solve(self, n: Int) -> Int {
+  opaque
+
+  n * @factor.convert + substitution(@factor, n) + n * @answer.convert
+}
+
+// Each entry off the diagonal is multiplied and subtracted, and each one on it is divided by.
+pub spec fn substitution(prices: Prices, n: Int) -> Int {
+  n * (n - 1) * (prices.multiply + prices.add) + n * prices.divide
+}
