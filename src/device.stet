@@ -214,15 +214,7 @@ pub fn Device.corrected(edit self, answer: [Float], residual: [Float]) -> List<F
   claim if Format.round failed _ { fails :overflow(_) }
 
   correction = @solve(residual)
-  spec before = @answer_unit
-  List.filled_by(answer.size, i => {
-    invariant @answer_unit.prices == before.prices
-      and @answer_unit.spent == before.spent + i * before.prices.add
-
-    @answer_unit.add(answer[i], correction[i])
-  }) catch _ {
-    fail Breakdown.overflow(:answer)
-  }
+  @answer_unit.add_each(answer, correction) catch _ { fail Breakdown.overflow(:answer) }
 }
 
 // Returns b - Ax, in the residual's format.
@@ -246,14 +238,7 @@ pub fn Device.residual(edit self, answer: [Float]) -> List<Float> {
 
   {
     x = if @mix.answer == @mix.residual { copy answer } else { @residual_unit.convert(answer) }
-    spec before = @residual_unit
-    spec row_cost = x.size * (before.prices.multiply + before.prices.add)
-    List.filled_by(x.size, i => {
-      invariant @residual_unit.prices == before.prices
-        and @residual_unit.spent == before.spent + i * row_cost
-
-      @residual_unit.subtract_dot(constants[i], matrix[i], x)
-    })
+    @residual_unit.subtract_dots(constants, matrix, x)
   } catch _ {
     fail Breakdown.overflow(:residual)
   }

@@ -25,6 +25,7 @@ pub type Unit {
   // Each method pays for just the operations that it ran, even if it fails, and runs them in this
   // unit's format.
   claim every method except [load, charge_for_loading] { @has_paid_since(old self) }
+  claim every method { @spent >= old @spent }
   claim every method { fails == (Format.round failed _) }
   claim every method {
     before Format.round(format, _, _) { format == old @format }
@@ -59,6 +60,17 @@ pub fn Unit.add(edit self, a: Float, b: Float) -> Float {
   @format.add(a, b)
 }
 
+pub fn Unit.add_each(edit self, a: [Float], b: [Float]) -> List<Float> {
+  require a.size == b.size
+  claim if succeeds {
+    result.size == a.size and @spent == old @spent + a.size * @prices.add
+  }
+
+  var sums = copy a
+  for i in 0..a.size { sums[i] = @add(a[i], b[i]) }
+  sums
+}
+
 pub fn Unit.multiply(edit self, a: Float, b: Float) -> Float {
   @spent += @prices.multiply
   @format.multiply(a, b)
@@ -82,6 +94,28 @@ pub fn Unit.subtract_dot(edit self, from: Float, a: [Float], b: [Float]) -> Floa
   var rest = from
   for j in 0..a.size { rest = @subtract_product(rest, a[j], b[j]) }
   rest
+}
+
+// Returns from - rows · x.
+pub fn Unit.subtract_dots(
+  edit self,
+  from: [Float],
+  rows: [List<Float>],
+  x: [Float],
+) -> List<Float> {
+  require from.size == x.size
+  claim if succeeds {
+    @spent == old @spent + x.size * x.size * (@prices.multiply + @prices.add)
+  }
+
+  var rests = copy from
+  for i in 0..x.size {
+    invariant @spent == old @spent + i * x.size * (@prices.multiply + @prices.add)
+
+    rests[i] = @subtract_dot(from[i], rows[i], x)
+  }
+
+  rests
 }
 
 pub fn Unit.divide(edit self, a: Float, b: Float) -> Float {
