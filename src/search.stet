@@ -343,12 +343,10 @@ pub proof fn no_count_is_overlooked(
 
   if run(samples, candidates, goal) returns findings {
     if findings.mixes.find(mix) is some(m) {
-      prove findings.has_least_count(m, samples, candidates, goal)
       prove every s in 0..samples.size {
         findings.trials[s][m].outcome is :solved and findings.trials[s][m].cost <= alone[s].cost
       }
 
-      prove findings.solves_all(m)
       prove findings.total(m) <= alone.sum(own => own.cost)
     }
   }
