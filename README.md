@@ -29,6 +29,7 @@ Build it with `stet build`, which writes tmp/main. Then:
 |-|-|
 | `-t`, `--tolerance SHARE` | An answer passes if no entry of b - Ax is larger than this share of b's largest. It's 1e-6 by default. |
 | `-n`, `--max-corrections N` | How many corrections a trial may make. It's 20 by default. |
+| `--stop RULE` | When the device stops correcting: `exact`, `fixed` or a share such as `5e-7`. It's `exact` by default. See "When the device stops". |
 | `--details` | First list every trial, with its cost, its exact residual (rounded up to two digits) and its outcome. |
 | `--answers` | Also print the recommended combination's answers, with every digit. |
 
@@ -51,6 +52,10 @@ A format is laid out as in IEEE 754, with 2 to 11 bits of exponent and 1 to 52 o
 subnormals, and rounds to the nearest float with ties to even. Prices are whole numbers, in any unit.
 A system is square, and its numbers are exact decimals, with exponents from -9999 to 9999.
 
+**Scale your equations alike.** Every equation is held to a share of the largest constant in its
+system, so one whose numbers are much smaller than the others' counts for little. For x = 10000 and
+0.0001y = 0.0001, an answer with y = 0 passes.
+
 ## What a trial does
 A combination is three formats, each with at least as many fraction bits as the one before.
 
@@ -59,24 +64,56 @@ A combination is three formats, each with at least as many fraction bits as the 
 2. The residual, which starts as b, is narrowed to the factor format and solved for. On the way it's
    scaled by a power of two, to about the square root of the matrix's largest entry, so that it
    doesn't underflow. The solution is scaled back into the **answer** format, and added to the answer.
-3. If the answer's exact residual is within the tolerance, the system is *solved*. If not, the device
-   works out b - Ax in the **residual** format, and goes back to step 2.
+3. Unless it stops at this answer, the device works out b - Ax in the **residual** format, and goes
+   back to step 2.
 
+The system is *solved* if the device stops at an answer whose exact residual is within the tolerance.
 A trial *stalls* if an answer repeats or the corrections run out. It also ends at an *overflow*, or
 at a *zero pivot*, which means that the matrix is singular or that rounding has made it so. A
 combination's cost is its total over all the samples. NOTES.md says what's charged.
 
 On four cores, 20,000 systems of 8 equations in four formats take about 4 seconds, and one of 1,000
-equations takes about 10.
+equations takes about 10. With `--stop fixed`, the first takes four times as long and twice the
+memory, and the time grows with `-n`.
+
+## When the device stops
+Under every rule, the exact check against `--tolerance` judges the answer, at no cost.
+
+**`exact`** stops at the first answer that passes that check. No real device can do that, so use one
+of the others for a combination that you mean to build.
+
+**`fixed`** tests nothing, and makes the same count of corrections on every sample, at full price,
+even if an answer already passes or repeats. Each combination gets the least count that solves every
+sample, or else `-n`. A trial whose last answer doesn't pass has stalled, and one that breaks down
+within the count has failed. For the example, the report ends:
+
+    Cheapest: factor in bfloat, answer in single, residual in single, at a cost of 328,590.
+    Always make 3 corrections. The dearest sample is rod, at 159,312.
+
+**A share,** at least 0 and below 1, has the device test its own rounded residual. Its limit is the
+share times the largest size of an entry of b, worked out in the residual format. It pays for b - Ax
+after every answer, and stops if no entry's size is above the limit. If that answer fails the exact
+check, it has *stopped too soon*. A trial that stalls or breaks down has failed, even if its last
+answer would pass. With `--stop 5e-7`, the report ends:
+
+    Cheapest: factor in bfloat, answer in single, residual in single, at a cost of 400,386.
+    Allow 3 corrections. The dearest sample is rod, at 195,486.
 
 ## What's proved, and what's tested
 The proofs start from the numbers and formats that were read, and stop at the results that the report
 is printed from. They're about runs that finish, and don't rule out a crash.
 
 Proved:
-- A trial is called solved exactly when its last answer's residual is within the tolerance, so a
-  stalled one never is. That holds because each answer is checked as the program runs, and the check
-  is proved to be exact for the decimals that were read.
+- A trial is called solved only if its last answer's residual is within the tolerance. That holds
+  because the answer is checked as the program runs, and the check is proved to be exact for the
+  decimals that were read. With `exact`, a last answer that passes is always called solved, and with
+  `fixed` it is unless the trial broke down.
+- With a share, a trial is solved or stopped too soon exactly when the residual that the device
+  worked out for its last answer is within its limit, and no answer that's within it is corrected.
+  The limit is the rounded share times the largest size of a loaded constant, rounded once more.
+- With `fixed`, a combination's trials are those of a device that makes one count of corrections on
+  every sample. That's the least allowed count that solves them all, or else `-n`. No combination
+  solves every sample for less than the recommended one, at any allowed count.
 - The recommended combination has such an answer to every sample. No combination that solves them all
   has a lower total cost, and there's a recommendation whenever one of them does. A tie goes to the
   fewest bits and then to the first, though counting a combination's bits is only tested.
@@ -98,15 +135,18 @@ Proved:
 - A factorization runs in its own format. Its cost is the price of loading the matrix and of each
   operation that it ran, and a trial pays at least that. Each of a trial's own operations is charged
   at the price of the format that ran it.
+- Under every rule, a trial that doesn't break down costs exactly its factorization plus the price of
+  each later step: loading, solves, residuals, corrections and any limit. src/costs.stet has the sum.
 
 Only tested:
-- That the elimination and the corrections run the right operations, that each step of a correction
-  is in the right one of the three formats, that an answer which repeats is noticed, and that a
-  correction depends only on the answer before it, so that stopping at a repeat loses nothing.
-- Adding up a trial's charges, and what it pays for loading its other inputs.
+- That the elimination, the residuals and the corrections run the right operations, that each step
+  of a correction is in the right one of the three formats, that an answer which repeats is noticed,
+  and that a correction depends only on the answer before it, so that stopping at a repeat loses
+  nothing.
+- The total cost of a trial that breaks down.
 - That the report's count of factorizations, which is added up across cores, is the number that ran.
-- Reading the input, and printing the report.
+- Reading the input and the options, and printing the report, with its count and its dearest sample.
 
 test/reference.py, which needs Python 3, compares every trial and every line of the summary with a
-plain model's, on 250 random studies. The floats are also compared with the hardware's singles and
-doubles, and with exact fractions.
+plain model's, on 250 random studies for each rule. The floats are also compared with the hardware's
+singles and doubles, and with exact fractions.
