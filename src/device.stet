@@ -156,6 +156,9 @@ pub spec fn Device.rates(self) -> Rates {
   }
 }
 
+// Whether one of the system's numbers is too large for the residual's format.
+pub spec fn Device.has_overflowed_input(self) -> Bool { @residual_format.has_overflowed() }
+
 pub spec fn Device.total(self) -> Int {
   @factor_format.factoring_cost + @factor_unit.spent + @answer_unit.spent + @residual_unit.spent
 }

@@ -57,7 +57,8 @@ fn Attempt.corrected(take self) -> Attempt {
   claim before Format.round(_, _, _) { Format.round never failed }
   claim if Format.round failed _ { result.breakdown is some(:overflow(_)) }
   claim if old @breakdown is none and result.breakdown is some(breakdown) {
-    Format.round failed _ or breakdown == :overflow(:input) and Device.residual failed _
+    Format.round failed _
+      or breakdown == :overflow(:input) and old @simulated.has_overflowed_input()
   }
 
   if @breakdown is not none { return self }
@@ -103,6 +104,12 @@ pub fn run(samples: [System], prepared: [List<Prepared>], mix: Mix, goal: Goal) 
   // All the trials are at one count, which is the limit unless it solves them all.
   spec is_solved = every own in result { own.outcome is :solved }
   claim every own in result { own.corrections <= goal.max_corrections }
+  claim every own in result {
+    if own.outcome is :stalled(stall) {
+      stall is :out_of_corrections and own.corrections == goal.max_corrections
+    }
+  }
+
   claim if is_solved {
     every own in result { own.corrections == result[0].corrections }
   }
@@ -173,11 +180,11 @@ fn is_settled(attempts: [Attempt], samples: [System], tolerance: Tolerance) -> B
   true
 }
 
+// The rest is only for claims.
+
 spec fn Attempt.is_solved(self, system: System, tolerance: Tolerance) -> Bool {
   @breakdown is none and @answer is some(x) and system.is_solved_by(x, tolerance)
 }
-
-// The rest is only for claims.
 
 // One sample's attempt, taken to this count with no regard to the others.
 spec fn attempt_at(prepared: [Prepared], mix: Mix, count: Int) -> Attempt? {
