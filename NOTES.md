@@ -1,7 +1,9 @@
 # Notes
 
 ## Open questions about the spec
-None.
+- Does your fused instruction round once? The ticket gives only its price, and its cases come out
+  the same either way. It's taken to, as IEEE 754's does and as rule 3 asks of any one operation. So
+  `fused` can change a trial's answer, its corrections and its outcome, as well as its cost.
 
 ## Rules that must always hold
 1. A sample is called solved only if my device would stop at that very answer, and its residual,
@@ -10,15 +12,18 @@ None.
 2. The combination that's recommended solves every one of my samples, and no tested combination
    that does so is cheaper. If there's one that solves them all, I get a recommendation. With
    `--stop fixed`, that goes for the combination and its count, against every allowed count.
-3. Each simulated operation gives its exact result rounded once, as my device would.
+3. Each simulated operation gives its exact result rounded once, as my device would. A fused
+   multiply-add is one operation, so its product is neither rounded nor checked for an overflow.
 4. A number that's too large for its format is reported as an overflow, and is never carried on with.
 5. A trial's cost is exactly the sum of the prices of what my device would run under my stopping
    rule, including the factorization that the trials share.
 6. Each matrix is factored once in each format that can hold it, and sharing that changes no result.
+7. In a format with `fused`, each product that's subtracted from a third number is charged that
+   price once, and no `multiply` or `add` as well. A format without it never uses the instruction.
 
 ## Other rules
-- A subtraction is charged as an `add`. There's no fused multiply-add, and no operation is skipped
-  for a zero. Comparing, swapping rows and choosing a scale are free.
+- A subtraction is charged as an `add`. No operation is skipped for a zero. Comparing, swapping rows
+  and choosing a scale are free.
 - Rounding a number into a format costs that format's `convert`, with any scaling included. That's
   charged for the matrix in the factor format, for b in the residual format, and for each vector
   that goes into or comes out of a solve.
@@ -52,5 +57,5 @@ None.
 - The tolerance is at least 0 and below 1. If b is all zeros, only an exact answer passes.
 - Input is read as UTF-8. In a name, any other byte becomes U+FFFD, so two such names may clash.
 - A file with nothing but comments or blank lines adds nothing, and isn't a mistake.
-- Each format needs all six settings. A name is one word, and no two formats or two systems share
-  one. A system can't run on from one file to the next.
+- Each format needs all the settings but `fused`. A name is one word, and no two formats or two
+  systems share one. A system can't run on from one file to the next.
