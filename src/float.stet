@@ -110,6 +110,44 @@ pub inline fn Format.multiply(self, a: Float, b: Float) -> Float {
   @round(narrowed, a.exponent + b.exponent + 44)
 }
 
+// Returns from - a * b, as a fused multiply-add does. The product is exact, whatever its size.
+pub fn Format.subtract_fused(self, from: Float, a: Float, b: Float) -> Float {
+  spec nearest = @nearest(from.ticks() * one() - a.ticks() * b.ticks(), one())
+  claim if @overflows(nearest) { fails } else { succeeds and result.ticks() == nearest }
+  claim never panics
+
+  product = Term {
+    significand: -(i128(a.significand) * b.significand),
+    exponent: a.exponent + b.exponent,
+  }
+
+  start = Term { significand: i128(from.significand) * (1 << 53), exponent: from.exponent - 53 }
+  sum = start.plus(product)
+
+  // The terms may have canceled, so the sum can have any number of bits.
+  excess = u64(sum.significand.abs() >> 61).bit_width()
+  @round(Int(shift_sticky(sum.significand, excess)), sum.exponent + excess)
+}
+
+// The number significand * 2^exponent, with room for a whole product.
+data Term { significand: i128, exponent: Int }
+
+// Adds two terms, each of which is zero or has 105 or 106 bits. The sum ends in a sticky bit.
+inline fn Term.plus(self, other: Term) -> Term {
+  if @significand == 0 { return other }
+  if other.significand == 0 { return self }
+  (large, small) = if @exponent >= other.exponent { (self, other) } else { (other, self) }
+
+  // After a shift of 110, only the sign and the sticky bit are left, so a longer one is the same.
+  narrowed = shift_sticky(small.significand * 16, min(large.exponent - small.exponent, 110))
+  Term { significand: large.significand * 16 + narrowed, exponent: large.exponent - 4 }
+}
+
+// Drops the lowest `count` bits, and sets the lowest that's left if any of them was set.
+inline fn shift_sticky(bits: i128, count: Int) -> i128 {
+  (bits >> count) | Int(bits & ((i128(1) << count) - 1) != 0)
+}
+
 pub fn Format.divide(self, a: Float, b: Float) -> Float {
   require not b.is_zero()
   spec nearest = @nearest(a.ticks() * one(), b.ticks())

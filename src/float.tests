@@ -173,14 +173,19 @@ fn Format.agrees_with_plain(self, operation: Operation, a: Float, b: Float) -> B
   @apply(operation, a, b) == @plainly_round(exact_result(operation, a.fraction(), b.fraction()))
 }
 
+fn Format.all_floats(self) -> List<Float> {
+  var floats = List<Float>()
+  for bits in 0..((1 << @exponent_bits) - 1) << @fraction_bits {
+    floats.extend([@decode(u64(bits)), @decode(u64(bits)).negated()])
+  }
+
+  floats
+}
+
 test "every operation on every pair of floats of up to 7 bits rounds once" {
   (exponent_bits, fraction_bits) = each((2, 1), (2, 4), (3, 3), (4, 2), (5, 1))
   format = Format { exponent_bits, fraction_bits }
-  var floats = List<Float>()
-  for bits in 0..((1 << exponent_bits) - 1) << fraction_bits {
-    floats.extend([format.decode(u64(bits)), format.decode(u64(bits)).negated()])
-  }
-
+  floats = format.all_floats()
   for operation in Operation.all {
     for a in floats {
       for b in floats { expect format.agrees_with_plain(operation, a, b) }
@@ -222,4 +227,62 @@ test "a fraction that's a hair past a tie isn't taken for the tie" {
   // As a double, 2049 + 2^-200 would be 2049, which a half rounds down to 2048.
   x = exact_result(:add, fraction(2049, 0), fraction(1, -200))
   expect half.round_fraction(x.numerator, x.denominator) == exactly(2050.0)
+}
+
+// Returns none for an overflow.
+fn Format.fused(self, from: Float, a: Float, b: Float) -> Float? {
+  @subtract_fused(from, a, b) catch _ { none }
+}
+
+fn Format.fuses_as_plain(self, from: Float, a: Float, b: Float) -> Bool {
+  product = exact_result(:multiply, a.fraction(), b.fraction())
+  @fused(from, a, b) == @plainly_round(exact_result(:subtract, from.fraction(), product))
+}
+
+test "a fused product isn't rounded, and doesn't overflow or underflow by itself" {
+  // Alone, a half would round 47 * 47 to 2208, and 2^-13 * 2^-12 to 0.
+  expect half.fused(exactly(2208.0), exactly(47.0), exactly(47.0)) == exactly(-1.0)
+  expect half.fused(half.round(3, -24), half.round(1, -13), half.round(1, -12))
+    == half.round(2, -24)
+  expect half.fused(exactly(60000.0), exactly(2.0), exactly(40000.0)) == exactly(-20000.0)
+  expect half.fused(exactly(-30000.0), exactly(2.0), exactly(20000.0)) is none
+}
+
+test "a tiny number decides which way a fused product's tie goes" {
+  // 3 * (2^52 + 1) is halfway between two doubles.
+  (a, b) = (exactly(-3.0), double.round((1 << 52) + 1, 0))
+  power = each(-1, -51, -52, -56, -57, -58, -109, -110, -111, -1074)
+  expect double.fused(double.round(1, power), a, b) != double.fused(double.round(-1, power), a, b)
+  expect double.fuses_as_plain(double.round(each(1, 0, -1), power), a, b)
+}
+
+test "a fused multiply-add of any three floats of up to 6 bits rounds once" {
+  (exponent_bits, fraction_bits) = each((2, 1), (2, 2), (3, 1), (4, 1))
+  format = Format { exponent_bits, fraction_bits }
+  floats = format.all_floats()
+  for from in floats {
+    for a in floats {
+      for b in floats { expect format.fuses_as_plain(from, a, b) }
+    }
+  }
+}
+
+test "a fused multiply-add rounds once in every format" (drawn: Format, seed: u32) {
+  var rng = random.new(seed)
+  for format in [drawn, double] {
+    bias = (1 << (format.exponent_bits - 1)) - 1
+    for _ in 0..10 {
+      near = rng.below(1 << format.exponent_bits)
+      from = format.decode(draw_bits(edit rng, format, near))
+      a = format.decode(draw_bits(edit rng, format, near))
+      b = format.decode(draw_bits(edit rng, format, bias))
+      expect format.fuses_as_plain(from, a, b)
+      expect format.fuses_as_plain(zero, a, b) and format.fuses_as_plain(from, a, zero)
+
+      // All but the product's rounding error cancels here.
+      if format.apply(:multiply, a, b) is some(product) {
+        expect format.fuses_as_plain(product, a, b)
+      }
+    }
+  }
 }
