@@ -32,7 +32,7 @@ pub spec fn Rates.one_residual(self, n: Int) -> Int {
   opaque
 
   widening = if @mix.answer == @mix.residual { 0 } else { n * @residual.convert }
-  widening + n * n * (@residual.multiply + @residual.add)
+  widening + n * n * pair(@residual)
 }
 
 pub spec fn Rates.solve(self, n: Int) -> Int {
@@ -43,5 +43,10 @@ pub spec fn Rates.solve(self, n: Int) -> Int {
 
 // Each entry off the diagonal is multiplied and subtracted, and each one on it is divided by.
 pub spec fn substitution(prices: Prices, n: Int) -> Int {
-  n * (n - 1) * (prices.multiply + prices.add) + n * prices.divide
+  n * (n - 1) * pair(prices) + n * prices.divide
+}
+
+// Multiplying two numbers, and subtracting the product from a third.
+pub spec fn pair(prices: Prices) -> Int {
+  if prices.fused is some(price) { price } else { prices.multiply + prices.add }
 }

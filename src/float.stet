@@ -111,7 +111,7 @@ pub inline fn Format.multiply(self, a: Float, b: Float) -> Float {
 }
 
 // Returns from - a * b, as a fused multiply-add does. The product is exact, whatever its size.
-pub fn Format.subtract_fused(self, from: Float, a: Float, b: Float) -> Float {
+pub inline fn Format.subtract_fused(self, from: Float, a: Float, b: Float) -> Float {
   spec nearest = @nearest(from.ticks() * one() - a.ticks() * b.ticks(), one())
   claim if @overflows(nearest) { fails } else { succeeds and result.ticks() == nearest }
   claim never panics

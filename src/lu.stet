@@ -64,7 +64,7 @@ pub fn Factors.solve(self, edit unit: Unit, constants: [Float]) -> List<Float> {
 
   var x = @order.map(i => constants[i])
   spec n = constants.size
-  spec term = unit.prices.multiply + unit.prices.add
+  spec term = costs.pair(unit.prices)
   for i, row in @rows {
     invariant 2 * (unit.spent - old unit.spent) == i * (i - 1) * term
 

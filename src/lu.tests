@@ -1,9 +1,9 @@
 import ./fixtures { double, floats_of, half }
-import ./unit { Candidate, Prices }
+import ./unit { Candidate, Price, Prices }
 
 // With these prices, each pair of a cost's digits counts one kind of operation.
-fn unit_of(format: Format) -> Unit {
-  prices = Prices { add: 1, multiply: 1_00, divide: 1_00_00, convert: 1_00_00_00 }
+fn unit_of(format: Format, fused: Price? = none) -> Unit {
+  prices = Prices { add: 1, multiply: 1_00, divide: 1_00_00, convert: 1_00_00_00, fused }
   Unit.new(Candidate { name: "any", format, prices })
 }
 
@@ -48,4 +48,25 @@ test "a product is rounded before it's subtracted" {
   // 47 * 47 is 2209, which a half rounds to 2208.
   var unit = unit_of(half)
   expect unit.subtract_dot(floats_of("2208")[0], floats_of("47"), floats_of("47")).is_zero()
+}
+
+test "a fused format charges each pair once, and no multiply or add" {
+  var unit = unit_of(half, fused: 1_00_00_00_00)
+  factors = factor(edit unit, matrix_of("1 2 4; -4 4 8; 2 4 2"))
+  expect unit.spent == 5_00_03_00_00
+
+  expect factors.solve(edit unit, floats_of("9 12 0")) == floats_of("1 -2 3")
+  expect unit.spent == 5_00_03_00_00 + 6_00_03_00_00
+}
+
+test "a fused format doesn't round a product before it's subtracted" {
+  var unit = unit_of(half, fused: 0)
+  expect [unit.subtract_dot(floats_of("2208")[0], floats_of("47"), floats_of("47"))]
+    == floats_of("-1")
+}
+
+test "a fused instruction that overflows is still charged" {
+  var unit = unit_of(half, fused: 1_00_00_00_00)
+  expect factor(edit unit, matrix_of("1 40000; 1 -40000")) fails Overflow {}
+  expect unit.spent == 1_00_01_00_00
 }

@@ -1,4 +1,5 @@
 // The device's arithmetic in one format, which adds up the price of each operation that it runs.
+import ./costs
 import ./float { Float, Format }
 import ./loading
 import ./number { Number }
@@ -9,7 +10,8 @@ pub type Price = Int where it >= 0
 pub type Cost = i128
 
 // Subtracting costs the same as adding. `convert` is for rounding a number into this format.
-pub data Prices { add: Price, multiply: Price, divide: Price, convert: Price }
+// `fused` is none if the format has no fused multiply-add.
+pub data Prices { add: Price, multiply: Price, divide: Price, convert: Price, fused: Price? = none }
 
 // A format that the device could use.
 pub data Candidate { name: Text, format: Format, prices: Prices }
@@ -37,6 +39,7 @@ pub spec fn Prices.of_calls(self) -> Int {
     + Format.multiply.calls.size * @multiply
     + Format.divide.calls.size * @divide
     + Format.convert.calls.size * @convert
+    + Format.subtract_fused.calls.size * (@fused else 0)
 }
 
 pub spec fn Unit.has_paid_since(self, earlier: Unit) -> Bool {
@@ -76,8 +79,14 @@ pub fn Unit.multiply(edit self, a: Float, b: Float) -> Float {
   @format.multiply(a, b)
 }
 
-// Returns from - a * b. The product is rounded before it's subtracted, as these are two operations.
+// Returns from - a * b. Unless the format fuses them, these are two operations, so the product is
+// rounded before it's subtracted.
 pub inline fn Unit.subtract_product(edit self, from: Float, a: Float, b: Float) -> Float {
+  if @prices.fused is some(price) {
+    @spent += price
+    return @format.subtract_fused(from, a, b)
+  }
+
   @spent += @prices.multiply
   product = @format.multiply(a, b)
   @spent += @prices.add
@@ -87,9 +96,7 @@ pub inline fn Unit.subtract_product(edit self, from: Float, a: Float, b: Float) 
 // Returns from - a · b, taking the terms from left to right.
 pub fn Unit.subtract_dot(edit self, from: Float, a: [Float], b: [Float]) -> Float {
   require a.size == b.size
-  claim if succeeds {
-    @spent == old @spent + a.size * (@prices.multiply + @prices.add)
-  }
+  claim if succeeds { @spent == old @spent + a.size * costs.pair(@prices) }
 
   var rest = from
   for j in 0..a.size { rest = @subtract_product(rest, a[j], b[j]) }
@@ -104,13 +111,11 @@ pub fn Unit.subtract_dots(
   x: [Float],
 ) -> List<Float> {
   require from.size == x.size
-  claim if succeeds {
-    @spent == old @spent + x.size * x.size * (@prices.multiply + @prices.add)
-  }
+  claim if succeeds { @spent == old @spent + x.size * x.size * costs.pair(@prices) }
 
   var rests = copy from
   for i in 0..x.size {
-    invariant @spent == old @spent + i * x.size * (@prices.multiply + @prices.add)
+    invariant @spent == old @spent + i * x.size * costs.pair(@prices)
 
     rests[i] = @subtract_dot(from[i], rows[i], x)
   }
