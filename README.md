@@ -52,6 +52,13 @@ A format is laid out as in IEEE 754, with 2 to 11 bits of exponent and 1 to 52 o
 subnormals, and rounds to the nearest float with ties to even. Prices are whole numbers, in any unit.
 A system is square, and its numbers are exact decimals, with exponents from -9999 to 9999.
 
+**A fused multiply-add.** If a format has one, add its price anywhere among the settings, as in
+`fused=30`. It's the only setting that you may leave out. That format then runs the one instruction
+wherever a product is subtracted from a third number: in the factorization, in both substitutions
+and in b - Ax. It does so even if that's dearer than a `multiply` and an `add`. Adding a correction
+is still an `add`, and a share's limit is still a `multiply`. The instruction rounds once, and its
+product can't overflow by itself, so the setting can change answers and outcomes as well as costs.
+
 **Scale your equations alike.** Every equation is held to a share of the largest constant in its
 system, so one whose numbers are much smaller than the others' counts for little. For x = 10000 and
 0.0001y = 0.0001, an answer with y = 0 passes.

@@ -14,6 +14,8 @@ import ./trial { Goal, Stop }
 // It reads the files, or else standard input. Write each format on a line such as
 // `format half exponent=5 fraction=10 add=24 multiply=26 divide=90 convert=8`, and each system as
 // `system NAME`, followed by a line such as `4 1 = 0.25` for each equation.
+// If a format has a fused multiply-add, give its price too, as in `fused=30`. That one instruction,
+// which rounds once, then runs wherever a product is subtracted, in place of a multiply and an add.
 data Options {
   files: List<cli.File>,
   tolerance: Text = "1e-6",  // the largest residual that passes, as a share of the largest constant

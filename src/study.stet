@@ -27,6 +27,7 @@ table Setting | low: Int | high: Int {
   multiply    | 0        | Int.max_value()
   divide      | 0        | Int.max_value()
   convert     | 0        | Int.max_value()
+  fused       | 0        | Int.max_value()
 }
 
 pub fn Study.new() -> Study { Study {} }
@@ -89,6 +90,7 @@ fn Study.add_format(edit self, line: Line, name: Str) {
     multiply: required(line, settings, :multiply),
     divide: required(line, settings, :divide),
     convert: required(line, settings, :convert),
+    fused: settings.get(:fused),
   }
 
   @candidates.push(Candidate { name, format, prices })

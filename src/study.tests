@@ -30,7 +30,7 @@ test "a mistake in a format is explained" {
   expect complaint(half_line.replace(" divide=3", "")) == "1: the format needs a value for divide"
   expect complaint("format x 5") == "1: expected a setting such as add=30, and not `5`"
   expect complaint("format x mul=5")
-    == "1: `mul` isn't one of the settings exponent, fraction, add, multiply, divide, convert"
+    == "1: `mul` isn't one of the settings exponent, fraction, add, multiply, divide, convert, fused"
 }
 
 test "widths and prices are checked at both ends of their ranges" {
@@ -51,6 +51,27 @@ test "widths and prices are checked at both ends of their ranges" {
   for value in ["-1", "1.5", "9223372036854775808"] {
     expect complaint("format x add={value}")
       == "1: add has to be a whole number from 0 to 9223372036854775807"
+  }
+}
+
+test "a fused price may come anywhere among the settings, or be left out" {
+  price = each(0, 30, Int.max_value())
+  var words: List<Text> = half_line.words().map(word => "{word}")
+  words.insert(each(2..=8), "fused={price}")
+  study = read("{words.join(" ")}\n{half_line.replace("half", "plain")}")
+  plain = Prices { add: 1, multiply: 2, divide: 3, convert: 4 }
+  expect study.candidates.map(candidate => candidate.prices)
+    == [Prices { ..plain, fused: price }, plain]
+}
+
+test "a mistake in a fused price is explained, and it replaces no other setting" {
+  expect complaint("{half_line} fused={each("", "-1", "1.5", "x", "9223372036854775808")}")
+    == "1: fused has to be a whole number from 0 to 9223372036854775807"
+  expect complaint("{half_line} fused=0 fused=0") == "1: fused is set twice"
+  expect complaint("{half_line} fused") == "1: expected a setting such as add=30, and not `fused`"
+  for setting in half_line.words().list()[2..] {
+    expect complaint(half_line.replace(setting, "fused=1"))
+      == "1: the format needs a value for {setting.cut('=').0}"
   }
 }
 
