@@ -155,5 +155,6 @@ Only tested:
 - Reading the input and the options, and printing the report, with its count and its dearest sample.
 
 test/reference.py, which needs Python 3, compares every trial and every line of the summary with a
-plain model's, on 250 random studies for each rule. The floats are also compared with the hardware's
-singles and doubles, and with exact fractions.
+plain model's, on 500 random studies for each rule, of which half may have `fused` formats. The
+floats are also compared with exact fractions, and apart from the fused instruction, with the
+hardware's singles and doubles.

@@ -34,6 +34,10 @@ expect_recommendation 'Tried 20 combinations on 5,000 samples' "$device" many
 systems 1 300 > wide
 expect_recommendation 'Tried 20 combinations on 1 sample' "$device" wide
 
+sed '/^format/s/$/ fused=30/' "$device" > fused_device
+expect_recommendation 'Tried 20 combinations on 5,000 samples' fused_device many
+expect_recommendation 'Tried 20 combinations on 1 sample' fused_device wide
+
 for bits in $(seq 1 52); do
   echo "format f$bits exponent=8 fraction=$bits add=$bits multiply=$bits divide=$bits convert=1"
 done > every_width
@@ -42,6 +46,7 @@ expect_recommendation 'Tried 24,804 combinations on 3 samples' every_width few
 
 printf 'system extremes\n1e300 1e-9999 = 1e300\n1e-9999 1e300 = 3e299\n' > extremes
 expect_recommendation 'Tried 20 combinations on 1 sample' "$device" extremes
+expect_recommendation 'Tried 20 combinations on 1 sample' fused_device extremes
 
 # The first number gets 100,000 more digits, and another is as small as a number can be.
 awk 'NR == 2 { for (i = 0; i < 1000; i++) $1 = $1 sprintf("%0100d", 1) }

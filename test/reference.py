@@ -7,6 +7,7 @@ recommended answers have to match exactly.
 """
 import itertools
 import math
+import multiprocessing
 import os
 import random
 import re
@@ -14,7 +15,7 @@ import subprocess
 from collections import Counter, namedtuple
 from fractions import Fraction
 
-Format = namedtuple("Format", "name exponent fraction add multiply divide convert")
+Format = namedtuple("Format", "name exponent fraction add multiply divide convert fused", defaults=[None])
 TWO = Fraction(2)
 
 
@@ -68,7 +69,10 @@ class Trial:
 
     def subtract_products(self, form, start, left, right):
         for a, b in zip(left, right):
-            start = self.run(form, "add", start - self.run(form, "multiply", a * b))
+            if form.fused is None:
+                start = self.run(form, "add", start - self.run(form, "multiply", a * b))
+            else:
+                start = self.run(form, "fused", start - a * b)
         return start
 
     def miss(self):
@@ -239,7 +243,7 @@ def draw_system(rng):
     return rows
 
 
-def check_study(rng, outcomes, stop):
+def check_study(rng, outcomes, stop, may_fuse):
     widths = [(8, 7), (5, 10), (8, 23), (11, 52), (4, 3), (rng.randint(2, 11), rng.randint(1, 52))]
     choose, highest = rng.sample, None
     if rng.random() < 0.25:  # Repeated widths and few prices make ties.
@@ -248,12 +252,13 @@ def check_study(rng, outcomes, stop):
         Format(f"f{i}", *width, *(rng.randint(0, highest or width[1] ** 2) for _ in range(4)))
         for i, width in enumerate(choose(widths, k=rng.randint(1, 4)))
     ]
+    if may_fuse:  # The instruction may be missing, free, or dearer than a multiply and an add.
+        prices = lambda f: [None, 0, rng.randint(0, f.multiply + f.add), f.multiply + f.add + 1]
+        formats = [f._replace(fused=rng.choice(prices(f))) for f in formats]
     systems = [draw_system(rng) for _ in range(rng.randint(1, 3))]
     tolerance, limit = rng.choice(["0", "0.1", "1e-3", "1e-6", "1e-12"]), rng.choice([0, 2, 12])
-    text = "".join(
-        f"format {f.name} " + " ".join(f"{key}={getattr(f, key)}" for key in f._fields[1:]) + "\n"
-        for f in formats
-    )
+    settings = lambda f: (f"{key}={n}" for key, n in zip(f._fields[1:], f[1:]) if n is not None)
+    text = "".join(f"format {f.name} {' '.join(settings(f))}\n" for f in formats)
     for s, rows in enumerate(systems):
         text += f"system s{s}\n" + "".join(f"{' '.join(row[:-1])} = {row[-1]}\n" for row in rows)
     command = [os.environ["PROGRAM"], "--details", "--answers", "-t", tolerance, "-n", str(limit)]
@@ -313,14 +318,15 @@ def check_study(rng, outcomes, stop):
     expect(list(rest), [])
 
 
-def check_rule(stops, endings):
+def check_rule(stops, endings, may_fuse):
     rng, outcomes = random.Random(1), Counter()
     for i in range(int(os.environ.get("STUDIES", 250))):
-        check_study(rng, outcomes, stops[i % len(stops)])
-    print(dict(outcomes))
+        check_study(rng, outcomes, stops[i % len(stops)], may_fuse)
+    print(dict(outcomes), flush=True)
     assert len(outcomes) == endings, "the studies should reach every ending, a recommendation and a tie"
 
 
-check_rule(["exact"], 13)
-check_rule(["fixed"], 12)
-check_rule(["0", "0.999", "0.05", "7e-4", "5e-7", "1e-13"], 14)
+if __name__ == "__main__":
+    rules = [(["exact"], 13), (["fixed"], 12), (["0", "0.999", "0.05", "7e-4", "5e-7", "1e-13"], 14)]
+    with multiprocessing.Pool(4) as pool:
+        pool.starmap(check_rule, [(*rule, may_fuse) for rule in rules for may_fuse in (False, True)])
