@@ -8,7 +8,7 @@
 // anything was left over. That "sticky" bit lies well below the 53 bits that a format can keep, so
 // these bits round just as the exact result would. nearest.stet defines the words in the claims.
 
-part nearest, proofs/powers, proofs/nearest, proofs/rounding, proofs/operations
+part nearest, proofs/powers, proofs/nearest, proofs/rounding, proofs/operations, proofs/fused
 
 import big { Integer, Nat }
 
@@ -122,11 +122,19 @@ pub inline fn Format.subtract_fused(self, from: Float, a: Float, b: Float) -> Fl
   }
 
   start = Term { significand: i128(from.significand) * (1 << 53), exponent: from.exponent - 53 }
+  proof terms_are_exact(from, a, b, start, product)
   sum = start.plus(product)
 
   // The terms may have canceled, so the sum can have any number of bits.
   excess = u64(sum.significand.abs() >> 61).bit_width()
-  @round(Int(shift_sticky(sum.significand, excess)), sum.exponent + excess)
+  prove sum.significand.abs() < two_to(excess) * (1 << 61)
+      and (excess == 0 or sum.significand.abs() >= two_to(excess) * (1 << 60)) by {
+    cases excess
+  }
+
+  narrowed = shift_sticky(sum.significand, excess)
+  proof narrowed_sum_rounds_alike(self, start.size() + product.size(), sum, excess, narrowed)
+  @round(Int(narrowed), sum.exponent + excess)
 }
 
 // The number significand * 2^exponent, with room for a whole product.
@@ -134,17 +142,26 @@ data Term { significand: i128, exponent: Int }
 
 // Adds two terms, each of which is zero or has 105 or 106 bits. The sum ends in a sticky bit.
 inline fn Term.plus(self, other: Term) -> Term {
+  proved require @is_full() and other.is_full()
+  claim result.stands_for(@size() + other.size())
+  claim result.significand.abs() < 1 << 112 and -2300 <= result.exponent <= 2000
+
   if @significand == 0 { return other }
   if other.significand == 0 { return self }
   (large, small) = if @exponent >= other.exponent { (self, other) } else { (other, self) }
 
   // After a shift of 110, only the sign and the sticky bit are left, so a longer one is the same.
   narrowed = shift_sticky(small.significand * 16, min(large.exponent - small.exponent, 110))
+  proof sum_stands_for_terms(large, small, narrowed)
   Term { significand: large.significand * 16 + narrowed, exponent: large.exponent - 4 }
 }
 
 // Drops the lowest `count` bits, and sets the lowest that's left if any of them was set.
 inline fn shift_sticky(bits: i128, count: Int) -> i128 {
+  proved require -(1 << 112) < bits < 1 << 112, 0 <= count <= 110
+  claim is_sticky(result, bits, two_to(count))
+
+  proof power_is_shift(count)
   (bits >> count) | Int(bits & ((i128(1) << count) - 1) != 0)
 }
 

@@ -16,7 +16,7 @@ proof fn power_doubles(n: Int) {
 }
 
 proof fn power_is_shift(n: Int) {
-  require 0 <= n <= 64
+  require 0 <= n <= 110
   claim two_to(n) == 1 << n
 }
 
