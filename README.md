@@ -126,10 +126,13 @@ Proved:
   fewest bits and then to the first, though counting a combination's bits is only tested.
 - Every combination is listed once. Each trial is filed under its own sample and combination, and
   ends as it would have if it had factored the matrix for itself.
-- In every format, an add, a subtract, a multiply, a divide, a conversion and the loading of a
-  decimal each give the float nearest to the exact result, with ties to even. Each overflows exactly
-  when that result is at least half a step past the format's largest float. src/nearest.stet has the
-  definitions.
+- In every format, an add, a subtract, a multiply, a fused multiply-add, a divide, a conversion and
+  the loading of a decimal each give the float nearest to the exact result, with ties to even. Each
+  overflows exactly when that result is at least half a step past the format's largest float.
+  src/nearest.stet has the definitions.
+- In a format with `fused`, subtracting a product is charged that price once, and no `multiply` or
+  `add`, even if it overflows. A format without it never runs the instruction, and rounds the product
+  and then the difference.
 - An overflow in the factorization or in a trial's arithmetic stops it at once, and the trial is
   reported as an overflow. An input that overflowed is never used.
 - A trial runs no more corrections than you allow, and its count is the number that it ran, leaving
@@ -140,10 +143,11 @@ Proved:
 - No trial factors a matrix. Preparing a sample in a format factors it at most once, and counts
   whether it did.
 - A factorization runs in its own format. Its cost is the price of loading the matrix and of each
-  operation that it ran, and a trial pays at least that. Each of a trial's own operations is charged
-  at the price of the format that ran it.
+  operation that it ran, and a trial pays at least that. If it finishes, that's a sum which depends
+  only on the system's size and the format's prices. Each of a trial's own operations is charged at
+  the price of the format that ran it.
 - Under every rule, a trial that doesn't break down costs exactly its factorization plus the price of
-  each later step: loading, solves, residuals, corrections and any limit. src/costs.stet has the sum.
+  each later step: loading, solves, residuals, corrections and any limit. src/costs.stet has the sums.
 
 Only tested:
 - That the elimination, the residuals and the corrections run the right operations, that each step

@@ -41,6 +41,13 @@ pub spec fn Rates.solve(self, n: Int) -> Int {
   n * @factor.convert + substitution(@factor, n) + n * @answer.convert
 }
 
+// Each row below the first pivot takes a division, and a pair for each of its other entries. Then
+// there's one equation fewer.
+pub spec fn elimination(prices: Prices, n: Int) -> Int {
+  if n <= 1 { return 0 }
+  (n - 1) * (prices.divide + (n - 1) * pair(prices)) + elimination(prices, n - 1)
+}
+
 // Each entry off the diagonal is multiplied and subtracted, and each one on it is divided by.
 pub spec fn substitution(prices: Prices, n: Int) -> Int {
   n * (n - 1) * pair(prices) + n * prices.divide

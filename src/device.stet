@@ -55,6 +55,12 @@ pub fn prepare(system: System, candidate: Candidate) -> Prepared {
   claim result.holds(system, candidate)
   claim result.factoring_cost
     == system.size() * system.size() * candidate.prices.convert + candidate.prices.of_calls()
+  claim if result.breakdown() is none {
+    n = system.size()
+    result.factoring_cost
+      == n * n * candidate.prices.convert + costs.elimination(candidate.prices, n)
+  }
+
   claim (result.breakdown() == :overflow(:input)) == (result.matrix is none)
   claim (result.breakdown() == :overflow(:factorization)) == (lu.factor failed Overflow { .. })
   claim (result.breakdown() == :zero_pivot) == (lu.factor failed ZeroPivot { .. })

@@ -21,14 +21,27 @@ pub fn factor(edit unit: Unit, take matrix: Matrix) -> Factors {
   claim unit.has_paid_since(old unit)
   claim before Format.round(_, _, _) { Format.round never failed }
   claim (fails Overflow {}) == (Format.round failed _)
+  claim if succeeds {
+    unit.spent == old unit.spent + costs.elimination(unit.prices, (old matrix).size)
+  }
 
+  spec n = matrix.size
   var rows = matrix, order: List<Size> = List.filled_by(rows.size, i => i)
   for k in 0..rows.size {
+    invariant rows.size == n and every row in rows { row.size == n }
+    invariant unit.spent + costs.elimination(unit.prices, n - k)
+      == old unit.spent + costs.elimination(unit.prices, n)
+
     offset = rows[k..].find_max_by(row => row[k].magnitude_key()) else panic("row k is there")
     rows.swap(k, k + offset)
     order.swap(k, k + offset)
     if rows[k][k].is_zero() { fail ZeroPivot {} }
+    spec start_cost = unit.spent
+    spec row_cost = unit.prices.divide + (n - k - 1) * costs.pair(unit.prices)
     for i in k + 1..rows.size {
+      invariant rows.size == n and every row in rows { row.size == n }
+      invariant unit.spent == start_cost + (i - k - 1) * row_cost
+
       rows.edit_two(
         i,
         k,
@@ -46,6 +59,9 @@ fn eliminate(edit unit: Unit, edit row: [Float], pivot_row: [Float]) {
   claim before Format.round(_, _, _) { Format.round never failed }
   claim fails == (Format.round failed _)
   claim unit.has_paid_since(old unit)
+  claim if succeeds {
+    unit.spent == old unit.spent + unit.prices.divide + (row.size - 1) * costs.pair(unit.prices)
+  }
 
   multiplier = unit.divide(row[0], pivot_row[0])
   row[0] = multiplier

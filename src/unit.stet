@@ -33,6 +33,11 @@ pub type Unit {
     before Format.round(format, _, _) { format == old @format }
   }
 
+  // Only a format with a price for the fused instruction runs it.
+  claim every method {
+    if @prices.fused is none { Format.subtract_fused never called }
+  }
+
 // `Format.subtract` calls `Format.add`, so it's counted there.
 pub spec fn Prices.of_calls(self) -> Int {
   Format.add.calls.size * @add
@@ -82,6 +87,20 @@ pub fn Unit.multiply(edit self, a: Float, b: Float) -> Float {
 // Returns from - a * b. Unless the format fuses them, these are two operations, so the product is
 // rounded before it's subtracted.
 pub inline fn Unit.subtract_product(edit self, from: Float, a: Float, b: Float) -> Float {
+  claim if @prices.fused is some(price) {
+    @spent == old @spent + price and Format.multiply never called and Format.add never called
+  }
+
+  claim if succeeds { @spent == old @spent + costs.pair(@prices) }
+  claim if succeeds {
+    result.ticks()
+      == if @prices.fused is none {
+        @format.nearest(from.ticks() - @format.nearest(a.ticks() * b.ticks(), float.one()), 1)
+      } else {
+        @format.nearest(from.ticks() * float.one() - a.ticks() * b.ticks(), float.one())
+      }
+  }
+
   if @prices.fused is some(price) {
     @spent += price
     return @format.subtract_fused(from, a, b)
