@@ -158,6 +158,7 @@ pub fn run(samples: [System], prepared: [List<Prepared>], mix: Mix, goal: Goal) 
   prove every s in 0..attempts.size, more in count..=goal.max_corrections {
     if attempt_at(prepared[s], mix, more) is some(later) { attempts[s].leads_to(later) }
   } by {
+    // Each later count is one more correction on the one before.
     leads_on(attempts[s], prepared[s], mix, count, more)
   }
 

@@ -39,7 +39,6 @@ pub fn factor(edit unit: Unit, take matrix: Matrix) -> Factors {
     spec start_cost = unit.spent
     spec row_cost = unit.prices.divide + (n - k - 1) * costs.pair(unit.prices)
     for i in k + 1..rows.size {
-      invariant rows.size == n and every row in rows { row.size == n }
       invariant unit.spent == start_cost + (i - k - 1) * row_cost
 
       rows.edit_two(

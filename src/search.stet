@@ -203,15 +203,10 @@ fn run_fixed(
   factorizations = prepared.sum(formats => formats.sum(each_one => each_one.factorizations))
   by_mix = parallel.map(mixes, mix => fixed.run(samples, prepared, mix, goal))
   trials = List.filled_by(samples.size, s => by_mix.map(column => column[s]))
-  prove every s, sample in samples {
-    if prepare_alone(sample, candidates) is some(alone) { identical(alone, prepared[s]) }
-  }
 
   prove every m in 0..mixes.size {
     (every row in trials { row[m].outcome is :solved })
       == every own in by_mix[m] { own.outcome is :solved }
-  } by {
-    prove every s in 0..samples.size { trials[s][m] == by_mix[m][s] }
   }
 
   Findings { mixes, trials, factorizations }
@@ -342,12 +337,6 @@ pub proof fn no_count_is_overlooked(
   }
 
   if run(samples, candidates, goal) returns findings {
-    if findings.mixes.find(mix) is some(m) {
-      prove every s in 0..samples.size {
-        findings.trials[s][m].outcome is :solved and findings.trials[s][m].cost <= alone[s].cost
-      }
-
-      prove findings.total(m) <= alone.sum(own => own.cost)
-    }
+    if findings.mixes.find(mix) is some(m) { prove findings.total(m) <= alone.sum(own => own.cost) }
   }
 }

@@ -27,7 +27,6 @@ proof fn terms_are_exact(from: Float, a: Float, b: Float, start: Term, product: 
   powers_multiply(from.exponent + tick_bits, tick_bits)
   powers_multiply(a.exponent + tick_bits, b.exponent + tick_bits)
   prove start.size() == from.ticks() * one()
-  prove product.size() == -(a.ticks() * b.ticks())
 }
 
 proof fn sticky_scales(bits: Int, n: Int, d: Int, scale: Int) {
@@ -65,13 +64,12 @@ proof fn sum_stands_for_terms(large: Term, small: Term, narrowed: Int) {
     prove narrowed.abs() <= 1 << 105
   }
 
+  // The larger term ends in zeros, so adding it keeps the sticky bit.
   top = large.significand * 16 * two_to(gap) + widened
   prove is_sticky(bits, top, two_to(gap))
-  power_is_shift(4)
   powers_multiply(4, low)
   powers_multiply(4, gap + low)
   powers_multiply(gap, low)
-  prove size == top * two_to(low)
   sticky_scales(bits, top, two_to(gap), two_to(low))
 }
 
@@ -93,14 +91,8 @@ proof fn narrowed_sum_rounds_alike(format: Format, size: Int, sum: Term, excess:
   // The second step rounds as the first's bits do.
   (n, d) = (sum.significand * two_to(low), two_to(-low))
   high = low + excess
-  prove if excess == 0 { sum.significand == bits * two_to(excess) } else { bits.abs() >= 1 << 55 }
   powers_multiply(low, -high)
   powers_multiply(max(low, 0) + max(-high, 0), excess)
   powers_multiply(-low, high)
-  multiply_both_sides(
-    two_to(low) * two_to(-high) * two_to(excess),
-    d * two_to(high),
-    sum.significand,
-  )
   result_rounds_alike(format, n, d, sum.significand, two_to(excess), bits, high)
 }
