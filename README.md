@@ -81,7 +81,7 @@ combination's cost is its total over all the samples. NOTES.md says what's charg
 
 On four cores, 20,000 systems of 8 equations in four formats take about 4 seconds, and one of 1,000
 equations takes about 10. With `--stop fixed`, the first takes four times as long and twice the
-memory, and the time grows with `-n`.
+memory, and the time grows with `-n`. With `fused` in every format, the second takes about 15.
 
 ## When the device stops
 Under every rule, the exact check against `--tolerance` judges the answer, at no cost.
