@@ -110,53 +110,66 @@ answer would pass. With `--stop 5e-7`, the report ends:
 The proofs start from the numbers and formats that were read, and stop at the results that the report
 is printed from. They're about runs that finish, and don't rule out a crash.
 
-Proved:
-- A trial is called solved only if its last answer's residual is within the tolerance. That holds
-  because the answer is checked as the program runs, and the check is proved to be exact for the
-  decimals that were read. With `exact`, a last answer that passes is always called solved, and with
-  `fixed` it is unless the trial broke down.
-- With a share, a trial is solved or stopped too soon exactly when the residual that the device
-  worked out for its last answer is within its limit, and no answer that's within it is corrected.
-  The limit is the rounded share times the largest size of a loaded constant, rounded once more.
-- With `fixed`, a combination's trials are those of a device that makes one count of corrections on
-  every sample. That's the least allowed count that solves them all, or else `-n`. No combination
-  solves every sample for less than the recommended one, at any allowed count.
-- The recommended combination has such an answer to every sample. No combination that solves them all
-  has a lower total cost, and there's a recommendation whenever one of them does. A tie goes to the
-  fewest bits and then to the first, though counting a combination's bits is only tested.
-- Every combination is listed once. Each trial is filed under its own sample and combination, and
-  ends as it would have if it had factored the matrix for itself.
+That the simulation follows the steps in "What a trial does" is only tested. So it's proved that a
+solved sample's answer passes, but not that your device would reach that same answer, or that a
+combination which fails here would fail there.
+
+Proved about what's called solved:
+- A trial is called solved only if its last answer's residual is within the tolerance. That's checked
+  on every trial, and the check is proved to be exact for the decimals that were read.
+- With `exact`, a last answer that passes is always called solved. With `fixed`, it is unless the
+  trial broke down, which means that it ended at an overflow or a zero pivot.
+- With a share, the device stops at the first answer whose residual, as the device works it out, is
+  within its limit. Only then is a trial solved or stopped too soon. The limit is the rounded share
+  times the largest size of an entry of the rounded b, rounded once more.
+
+Proved about the recommendation:
+- Every combination is listed once. Each trial is filed under its own sample and combination.
+- The recommended combination solves every sample, and none that does so has a lower total cost.
+  There's a recommendation whenever some combination solves them all. A tie goes to the fewest bits
+  and then to the first, though counting a combination's bits is only tested.
+- With `fixed`, a combination has one count of corrections for all the samples. That's the least
+  allowed count that solves them all, or else `-n`. No combination solves them all for less than the
+  recommended one, at any allowed count.
+- Trials share their factorizations, and each ends as it would have with one of its own.
+
+Proved about the arithmetic:
 - In every format, an add, a subtract, a multiply, a fused multiply-add, a divide, a conversion and
   the loading of a decimal each give the float nearest to the exact result, with ties to even. Each
   overflows exactly when that result is at least half a step past the format's largest float.
   src/nearest.stet has the definitions.
-- In a format with `fused`, subtracting a product is charged that price once, and no `multiply` or
-  `add`, even if it overflows. A format without it never runs the instruction, and rounds the product
-  and then the difference.
+- A format without `fused` never fuses. It rounds the product, and then the difference.
+- A factorization runs wholly in its own format.
+
+Proved about how a trial ends:
 - An overflow in the factorization or in a trial's arithmetic stops it at once, and the trial is
   reported as an overflow. An input that overflowed is never used.
-- A trial runs no more corrections than you allow, and its count is the number that it ran, leaving
-  out one that broke down.
+- A trial runs no more corrections than you allow. Its count is the number that it ran, leaving out
+  one that broke down.
 - A trial says that the corrections ran out only if it made them all, that an answer repeats only if
   it had already corrected that answer, and that something overflowed only if an operation or an
-  input did. It reports a zero pivot only if the elimination did.
-- No trial factors a matrix. Preparing a sample in a format factors it at most once, and counts
-  whether it did.
-- A factorization runs in its own format. Its cost is the price of loading the matrix and of each
-  operation that it ran, and a trial pays at least that. If it finishes, that's a sum which depends
-  only on the system's size and the format's prices. Each of a trial's own operations is charged at
-  the price of the format that ran it.
+  input did.
+
+Proved about costs:
+- Each operation is charged at the price of the format that ran it. In a format with `fused`,
+  subtracting a product is charged that price once, and no `multiply` or `add`, even if it overflows.
+- A factorization costs the price of loading the matrix and of each operation that it ran. If it
+  finishes, that depends only on the system's size and the format's prices. Every trial that uses it
+  pays at least that.
 - Under every rule, a trial that doesn't break down costs exactly its factorization plus the price of
   each later step: loading, solves, residuals, corrections and any limit. src/costs.stet has the sums.
 
 Only tested:
-- That the elimination, the residuals and the corrections run the right operations, that each step
-  of a correction is in the right one of the three formats, that an answer which repeats is noticed,
-  and that a correction depends only on the answer before it, so that stopping at a repeat loses
-  nothing.
+- That the elimination, the solves, the residuals and the corrections run the right operations on the
+  right numbers, and that each step after the factorization is in the right one of the three formats.
+- That the right pivots are chosen, that a zero pivot is reported only when the pivot is zero, and
+  that an overflow is reported at the step where it happened.
+- That an answer which repeats is noticed, and that stopping at a repeat loses nothing.
 - The total cost of a trial that breaks down.
-- That the report's count of factorizations, which is added up across cores, is the number that ran.
-- Reading the input and the options, and printing the report, with its count and its dearest sample.
+- That each matrix is factored just once in each format, and that the report's count of
+  factorizations is the number that ran.
+- Reading the input and the options, and printing the report. That includes its count of corrections,
+  its dearest sample and its "misses by" figures, which are worked out apart from the proved check.
 
 test/reference.py, which needs Python 3, compares every trial and every line of the summary with a
 plain model's, on 500 random studies for each rule, of which half may have `fused` formats. The
