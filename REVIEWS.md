@@ -37,3 +37,42 @@ examples/device.txt, and a `;` separates a system's equations.
    trials never repeat one. With `-n 3000000` it took 870 MB in 3 seconds.
 5. **Scaling can cause an overflow,** which you've also settled. `1 0 = 0.001; 0 0.00001 = 0.001`
    overflows in halves, though y is only 100. So a cheap combination can be ruled out.
+
+## 2027-01-09, at 7851c03: no bug found
+
+### What was tried
+- A second model, in C, on the compiler's own halves, singles, doubles and fused multiply-add. It ran
+  3,000 studies of up to 33 equations under all three rules, where test/reference.py draws at most 5.
+  They had Hilbert, Vandermonde, banded and worst-growth matrices. Every outcome, count, cost, miss,
+  recommendation and printed answer agreed. The cost of an overflow in the input wasn't compared.
+- 1,000 studies, each run again with its formats and samples reversed, with signs changed and with a
+  format left out. No trial changed. The report's count of corrections was always enough and never
+  one too many, and a larger `-n` never made the recommendation dearer.
+- The example's recommended combination and count, on 3,000 copies of its samples whose constants
+  were moved by up to 10%. It solved them all.
+- One to four cores, and slow, non-blocking pipes at either end. The output had the same bytes.
+- UTF-16, UTF-32, gzipped and zeroed files, a folder, a closed input, odd file names, exponents near
+  2^63, and numbers in other notations. Each was read rightly, or refused with 2.
+- Size: 400 equations of doubles written out in full, 300 equations full of numbers below 1e-8990,
+  and 1,000 with `--stop fixed --details`. The slowest took 7 seconds.
+
+### For the owner to decide
+These are in addition to the five above. They too follow README.md and NOTES.md, and use
+examples/device.txt. "The example" adds examples/samples.txt.
+
+6. **The default rule can recommend a combination that a real device can't use,** and only README.md
+   warns of it, not the report. The example with `-t 1e-2` recommends bfloat, bfloat, half. That
+   failed with `--stop fixed -n 1000`, and with each of 41 shares from 0 to 0.02.
+7. **A file that's cut short inside its last number is accepted.** Drop the last three bytes of
+   examples/samples.txt, so that 350 becomes 3. It exits with 0, and recommends the same combination
+   at the same cost, but the answers for springs are those of another system.
+8. **The total cost decides, so repeating a sample can make the worst case dearer.** Add 22 renamed
+   copies of springs to the example, with `--stop fixed`. The recommendation moves to singles
+   throughout, and the dearest solve goes from 159,312 to 202,580. That matters if you have a deadline.
+9. **A combination whose precision falls is never tested, though it may be cheaper.** On
+   `2 2 = 9; 1 4 = 7` with `--stop fixed`, it recommends half, single, single at 2,084. By
+   test/reference.py's model, half, single, half solves it for 1,232. Such a win may not carry over
+   to other numbers.
+10. **Wide searches are costly.** The example with `--stop fixed -n 1000000` takes 37 seconds, where
+    the other rules answer at once. 138 formats on 20 samples of 8 equations take 14 seconds and
+    1.1 GB, and each further sample adds about 50 MB.
