@@ -703,3 +703,67 @@ test "fusing changes the arithmetic, and not just its price" with scenarios {
 test "--help describes fused" with scenarios {
   with_tool(() => { expect run_command("--help").stdout.contains("`fused=30`") })
 }
+
+const device = "{bfloat}{half}{single}"
+const bridge = "system bridge\n4 1 = 1\n1 3 = 2\n"
+
+const springs =
+  "system springs\n210000 -90000 0 = 0\n-90000 165000 -75000 = 120\n0 -75000 75000 = 350\n"
+
+const caution =
+  "This assumes a free, exact test for stopping. Before you build it, try --stop fixed or a share."
+
+test "by default, a recommendation is followed by a caution, and then by any answers"
+    with scenarios {
+  expected = """
+    Tried 10 combinations on 1 sample, from 2 factorizations.
+
+    These solve every sample:
+    factor  answer  residual   cost  most corrections
+    bfloat  bfloat  bfloat      864                 0
+    bfloat  bfloat  half        870                 0
+    bfloat  half    half        876                 0
+    bfloat  bfloat  single      888                 0
+    bfloat  half    single      894                 0
+    bfloat  single  single      912                 0
+    single  single  single    6,122                 0
+
+    These fail on at least one sample:
+    factor  answer  residual  solved  failures
+    half    half    half         0/1  overflows on springs
+    half    half    single       0/1  overflows on springs
+    half    single  single       0/1  overflows on springs
+
+    Cheapest: factor in bfloat, answer in bfloat, residual in bfloat, at a cost of 864.
+    {caution}
+
+    springs misses by 7.9e-3:
+      x1 = 0.003936767578125
+      x2 = 0.0091552734375
+      x3 = 0.0137939453125
+
+    """
+  with_tool(() => {
+    write_file("device.txt", device)
+    write_file("springs.txt", springs)
+    expect run_command("-t 1e-2 --answers device.txt springs.txt")
+      == CommandResult { stdout: expected }
+  })
+}
+
+test "there's no caution if nothing is recommended" with scenarios {
+  expected = """
+    Tried 1 combination on 1 sample, from 1 factorization.
+
+    These fail on at least one sample:
+    factor  answer  residual  solved  failures
+    bfloat  bfloat  bfloat       0/1  stalls on bridge
+
+    No combination solves every sample.
+
+    """
+  with_tool(() => {
+    expect run_command("--stop exact", input: "{bfloat}{bridge}")
+      == CommandResult { exit_code: 1, stdout: expected }
+  })
+}
