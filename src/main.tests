@@ -767,3 +767,29 @@ test "there's no caution if nothing is recommended" with scenarios {
       == CommandResult { exit_code: 1, stdout: expected }
   })
 }
+
+type Rule = left_out | exact | fixed | share
+
+test "every recommendation is followed by how to stop, or else by the caution" (
+  rule: Rule,
+  coefficient: i8,
+  constant: i8,
+  shows_more: Bool,
+) with scenarios {
+  (option, advice) = match rule {
+    :left_out => ("", caution)
+    :exact => ("--stop exact", caution)
+    :fixed => ("--stop fixed", "Always make ")
+    :share => ("--stop 5e-7", "Allow ")
+  }
+
+  flags = if shows_more { "--details --answers" } else { "" }
+  with_tool(() => {
+    done = run_command("{option} {flags}", input: "{device}system a\n{coefficient} = {constant}\n")
+    lines = done.stdout.lines()
+    recommended_at = lines.find_where(line => line.starts_with("Cheapest: "))
+    expect done.exit_code == if recommended_at is none { 1 } else { 0 }
+    if recommended_at is some(at) { expect (lines.get(at + 1) else "").starts_with(advice) }
+    expect lines.count(line => line == caution) == Int(done.exit_code == 0 and advice == caution)
+  })
+}

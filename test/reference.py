@@ -17,6 +17,7 @@ from fractions import Fraction
 
 Format = namedtuple("Format", "name exponent fraction add multiply divide convert fused", defaults=[None])
 TWO = Fraction(2)
+CAUTION = "This assumes a free, exact test for stopping. Before you build it, try --stop fixed or a share."
 
 
 class Breakdown(Exception):
@@ -220,7 +221,9 @@ def summary(trials, stop):
         for mix in failing:
             lines.append(names(mix) + [f"{solved(mix)}/{len(trials[mix])}", failures(trials[mix])])
     lines += [[""], [verdict]]
-    if best and stop != "exact":
+    if best and stop == "exact":
+        lines.append([CAUTION])
+    elif best:
         costs = [trial.cost for trial in trials[best]]
         most = count(max(trial.corrections for trial in trials[best]), "correction")
         dearest = f"The dearest sample is s{costs.index(max(costs))}, at {max(costs):,}."
