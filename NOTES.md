@@ -20,6 +20,8 @@
 6. Each matrix is factored once in each format that can hold it, and sharing that changes no result.
 7. In a format with `fused`, each product that's subtracted from a third number is charged that
    price once, and no `multiply` or `add` as well. A format without it never uses the instruction.
+8. Every recommendation is followed by how my device should stop, or under `exact` by the caution
+   that it assumes a free, exact test for stopping.
 
 ## Other rules
 - A subtraction is charged as an `add`. No operation is skipped for a zero. Comparing, swapping rows

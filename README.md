@@ -24,6 +24,7 @@ Build it with `stet build`, which writes tmp/main. Then:
     half    double  double       2/3  overflows on springs
 
     Cheapest: factor in bfloat, answer in single, residual in single, at a cost of 325,614.
+    This assumes a free, exact test for stopping. Before you build it, try --stop fixed or a share.
 
 | Option | Meaning |
 |-|-|
@@ -87,7 +88,9 @@ memory, and the time grows with `-n`. With `fused` in every format, the second t
 Under every rule, the exact check against `--tolerance` judges the answer, at no cost.
 
 **`exact`** stops at the first answer that passes that check. No real device can do that, so use one
-of the others for a combination that you mean to build.
+of the others for a combination that you mean to build. The report says so under its recommendation.
+With `-t 1e-2`, the example gets bfloat, bfloat, half at 72,678, which overflows on springs once a
+device works out a residual. With `--stop fixed` as well, the cheapest costs 149,742.
 
 **`fixed`** tests nothing, and makes the same count of corrections on every sample, at full price,
 even if an answer already passes or repeats. Each combination gets the least count that solves every

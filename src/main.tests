@@ -8,6 +8,9 @@ const formats = """
 
 const third = "system third\n3 = 1\n"
 
+const caution =
+  "This assumes a free, exact test for stopping. Before you build it, try --stop fixed or a share."
+
 fn with_tool(scene: fn()) {
   scenarios.run(main, autostart: false, files: [("formats", formats), ("third", third)], scene)
 }
@@ -32,6 +35,7 @@ test "the cheapest combination is recommended, with costs worked by hand" with s
     half    half    single       0/1  stalls on third
 
     Cheapest: factor in half, answer in single, residual in single, at a cost of 50.
+    {caution}
 
     """
   with_tool(() => {
@@ -43,9 +47,9 @@ test "the cheapest combination is recommended, with costs worked by hand" with s
 test "the tolerance and the limit on corrections change the recommendation" with scenarios {
   with_tool(() => {
     expect run_command("formats third -t 0.001").stdout
-      .ends_with("residual in half, at a cost of 10.\n")
+      .ends_with("residual in half, at a cost of 10.\n{caution}\n")
     expect run_command("formats third -n 0").stdout
-      .ends_with("residual in single, at a cost of 500.\n")
+      .ends_with("residual in single, at a cost of 500.\n{caution}\n")
   })
 }
 
@@ -122,8 +126,9 @@ test "--details lists each trial's outcome and exact residual" with scenarios {
 
 test "--answers prints the recommended combination's answers, if there is one" with scenarios {
   with_tool(() => {
-    expect run_command("formats third --answers").stdout
-      .ends_with("of 50.\n\nthird misses by 6.0e-8:\n  x1 = 0.333333313465118408203125\n")
+    expect run_command("formats third --answers").stdout.ends_with(
+      "of 50.\n{caution}\n\nthird misses by 6.0e-8:\n  x1 = 0.333333313465118408203125\n"
+    )
     expect run_command("formats third --answers -t 0") == run_command("formats third -t 0")
   })
 }
@@ -490,6 +495,7 @@ test "a fused format is charged once for each of a system's 11 pairs" with scena
     half    half    half      1,014                 0
 
     Cheapest: factor in half, answer in half, residual in half, at a cost of 1,014.
+    {caution}
 
     frame misses by 0:
       x1 = 1
@@ -546,6 +552,7 @@ test "a fused instruction is used even if it's dearer than a multiply and an add
     dear    dear    dear      1,466                 0
 
     Cheapest: factor in half, answer in half, residual in half, at a cost of 1,356.
+    {caution}
 
     """
   with_tool(() => {
@@ -659,6 +666,7 @@ test "a correction is still added at the price of an add" with scenarios {
     half    half    single       0/1  stalls on thirds
 
     Cheapest: factor in half, answer in single, residual in single, at a cost of 1,664.
+    {caution}
 
     thirds misses by 6.0e-8:
       x1 = 0.33333337306976318359375
@@ -709,9 +717,6 @@ const bridge = "system bridge\n4 1 = 1\n1 3 = 2\n"
 
 const springs =
   "system springs\n210000 -90000 0 = 0\n-90000 165000 -75000 = 120\n0 -75000 75000 = 350\n"
-
-const caution =
-  "This assumes a free, exact test for stopping. Before you build it, try --stop fixed or a share."
 
 test "by default, a recommendation is followed by a caution, and then by any answers"
     with scenarios {

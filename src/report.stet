@@ -156,10 +156,13 @@ fn Report.recommendation(self, cheapest: Int?) -> Text {
     + @advice(m)
 }
 
-// Says what a real device needs in order to run this mix.
+const caution =
+  "This assumes a free, exact test for stopping. Before you build it, try --stop fixed or a share."
+
+// Says what a real device needs in order to run this mix, or that the rule isn't one it can run.
 fn Report.advice(self, m: Int) -> Text {
   verb = match @stop {
-    :exact => return ""
+    :exact => return "{caution}\n"
     :fixed => "Always make"
     :share(_) => "Allow"
   }
