@@ -798,3 +798,19 @@ test "every recommendation is followed by how to stop, or else by the caution" (
     expect lines.count(line => line == caution) == Int(done.exit_code == 0 and advice == caution)
   })
 }
+
+test "an empty file is refused, so that its samples aren't dropped" with scenarios {
+  with_tool(() => {
+    write_file("device.txt", device)
+    write_file("bridge.txt", bridge)
+    write_file("springs.txt", "")
+    write_file("export.txt", "\u{feff}# Exported samples\r\n\r\n")
+    expect run_command("device.txt bridge.txt springs.txt")
+      == refusal("springs.txt has no `format` line and no `system`")
+    expect run_command("--stop fixed export.txt device.txt bridge.txt")
+      == refusal("export.txt has no `format` line and no `system`")
+    expect run_command("springs.txt export.txt")
+      == refusal("springs.txt has no `format` line and no `system`")
+    expect run_command("", input: "") == refusal("the input has no `format` line")
+  })
+}
