@@ -57,6 +57,10 @@ fn read_stop(rule: Str) -> Stop {
 }
 
 fn read_study(files: [cli.File]) -> Study {
+  claim if succeeds {
+    every file in files { add_file(name: file.text(), path: file.path()) returned _ }
+  }
+
   var study = Study.new()
   if files.is_empty() { add_file(edit study, "standard input", none) }
   for file in files { add_file(edit study, file.text(), file.path()) }
@@ -66,6 +70,11 @@ fn read_study(files: [cli.File]) -> Study {
 }
 
 fn add_file(edit study: Study, name: Str, path: Path?) {
+  // A named file is accepted only if it gives a format or a system.
+  claim if succeeds and path is not none {
+    study.candidates.size > old study.candidates.size or study.samples.size > old study.samples.size
+  }
+
   bytes = io.reader_or_stdin(path).read_all() catch e { fail BadInput { message: "{e}" } }
   study.add_file(bytes.utf8_lossy()) catch mistake {
     fail BadInput { message: "{name}, line {mistake.line_number}: {mistake.message}" }
@@ -77,6 +86,11 @@ fn report_error(exit_code: u8, message: Str) -> u8 {
 }
 
 fn main() -> u8 {
+  // No report is printed unless every file that was named has been accepted.
+  claim before io.with_stdout(_) {
+    any cli.read<Options>(_, _, _, _, _) returned options { read_study(options.files) returned _ }
+  }
+
   options = cli.read<Options>("cheapest-precision") catch e { return cli.report(e) }
   (goal, input) = (read_goal(options), read_study(options.files)) catch e {
     return report_error(2, e.message)

@@ -814,3 +814,38 @@ test "an empty file is refused, so that its samples aren't dropped" with scenari
     expect run_command("", input: "") == refusal("the input has no `format` line")
   })
 }
+
+type Piece = blank | comment | format | system
+type Pieces = List<Piece> where it.size <= 3
+data DrawnFile { has_mark: Bool, pieces: Pieces, has_cr: Bool }
+type DrawnFiles = List<DrawnFile> where it.size <= 4
+
+// Its formats and systems have names that begin with `name`.
+fn DrawnFile.contents(self, name: Str) -> Text {
+  var text: Text = if @has_mark { "\u{feff}" } else { "" }
+  for i, piece in @pieces {
+    text.add(match piece {
+      :blank => " \t\n"
+      :comment => "# system or format\n"
+      :format => half.replace("half", "{name}_{i}")
+      :system => "system {name}_{i}\n2 = 1\n"
+    })
+  }
+
+  if @has_cr { text.replace("\n", "\r\n") } else { text }
+}
+
+test "there's a report only if every named file gave a format or a system" (files: DrawnFiles)
+    with scenarios {
+  names = List.filled_by(files.size, i => "f{i}")
+  with_tool(() => {
+    for i, file in files { write_file(names[i], file.contents(names[i])) }
+    done = run_command("third {names.join(" ")} formats")
+    if files.find_where(file => file.pieces.all(piece => piece is :blank | :comment)) is some(i) {
+      expect done == refusal("{names[i]} has no `format` line and no `system`")
+    } else {
+      samples = 1 + files.sum(file => file.pieces.count(piece => piece is :system))
+      expect done.exit_code == 0 and done.stdout.contains(" on {samples.with_noun("sample")}, ")
+    }
+  })
+}
