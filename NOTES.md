@@ -22,6 +22,7 @@
    price once, and no `multiply` or `add` as well. A format without it never uses the instruction.
 8. Every recommendation is followed by how my device should stop, or under `exact` by the caution
    that it assumes a free, exact test for stopping.
+9. No report is printed if a file that I named gave neither a format nor a system.
 
 ## Other rules
 - A subtraction is charged as an `add`. No operation is skipped for a zero. Comparing, swapping rows
@@ -58,6 +59,7 @@
   is kept for the report, so memory also grows with samples times combinations.
 - The tolerance is at least 0 and below 1. If b is all zeros, only an exact answer passes.
 - Input is read as UTF-8. In a name, any other byte becomes U+FFFD, so two such names may clash.
-- A file with nothing but comments or blank lines adds nothing, and isn't a mistake.
+- Files are read in the order that they're named, and only the first mistake is reported. So a file
+  with no format and no system is named only if the files before it have no mistake.
 - Each format needs all the settings but `fused`. A name is one word, and no two formats or two
   systems share one. A system can't run on from one file to the next.

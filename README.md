@@ -39,7 +39,8 @@ the options or the input, and 3 if its output was lost. A closed pipe ends it qu
 
 ## Input
 It reads the files that you name, or else standard input. Formats and systems may come in any order.
-Lines end with LF or CR LF, and a file with any other line break inside a line is refused.
+Lines end with LF or CR LF, and a file with any other line break inside a line is refused. So is a
+named file that has no `format` line and no `system`, such as one that a failed export left empty.
 
     # The bits of exponent and fraction, and the price of each operation.
     format half    exponent=5 fraction=10  add=24 multiply=26  divide=90  convert=8
@@ -110,8 +111,9 @@ answer would pass. With `--stop 5e-7`, the report ends:
     Allow 3 corrections. The dearest sample is rod, at 195,486.
 
 ## What's proved, and what's tested
-The proofs start from the numbers and formats that were read, and stop at the results that the report
-is printed from. They're about runs that finish, and don't rule out a crash.
+Apart from those about the input, the proofs start from the numbers and formats that were read, and
+stop at the results that the report is printed from. They're about runs that finish, and don't rule
+out a crash.
 
 That the simulation follows the steps in "What a trial does" is only tested. So it's proved that a
 solved sample's answer passes, but not that your device would reach that same answer, or that a
@@ -135,6 +137,10 @@ Proved about the recommendation:
   allowed count that solves them all, or else `-n`. No combination solves them all for less than the
   recommended one, at any allowed count.
 - Trials share their factorizations, and each ends as it would have with one of its own.
+
+Proved about the input:
+- No report is printed unless every file that you named added a format or a system. That's checked on
+  every run. That a good file is accepted, and read rightly, is only tested.
 
 Proved about the arithmetic:
 - In every format, an add, a subtract, a multiply, a fused multiply-add, a divide, a conversion and

@@ -76,8 +76,13 @@ fn add_file(edit study: Study, name: Str, path: Path?) {
   }
 
   bytes = io.reader_or_stdin(path).read_all() catch e { fail BadInput { message: "{e}" } }
+  entries_before = study.entry_count()
   study.add_file(bytes.utf8_lossy()) catch mistake {
     fail BadInput { message: "{name}, line {mistake.line_number}: {mistake.message}" }
+  }
+
+  if path is not none and study.entry_count() == entries_before {
+    fail BadInput { message: "{name} has no `format` line and no `system`" }
   }
 }
 

@@ -32,6 +32,8 @@ table Setting | low: Int | high: Int {
 
 pub fn Study.new() -> Study { Study {} }
 
+pub fn Study.entry_count(self) -> Int { @candidates.size + @samples.size }
+
 // Adds the formats and the systems in one file.
 pub fn Study.add_file(edit self, text: Str) {
   var lines = List<Line>()
