@@ -849,3 +849,50 @@ test "there's a report only if every named file gave a format or a system" (file
     }
   })
 }
+
+fn warning(name: Str) -> Text {
+  "cheapest-precision: {name} doesn't end with LF, so it may have been cut short\n"
+}
+
+test "a file that's cut short inside a number gets a warning, and is still read" with scenarios {
+  expected = """
+    Tried 1 combination on 1 sample, from 1 factorization.
+
+    These solve every sample:
+    factor  answer  residual   cost  most corrections
+    single  single  single    6,122                 0
+
+    Cheapest: factor in single, answer in single, residual in single, at a cost of 6,122.
+    Always make 0 corrections. The dearest sample is springs, at 6,122.
+
+    springs misses by 6.9e-8:
+      x1 = 0.001025000005029141902923583984375
+      x2 = 0.0023916666395962238311767578125
+      x3 = 0.00243166671134531497955322265625
+
+    """
+  with_tool(() => {
+    write_file("springs.txt", springs.trim_suffix("50\n"))
+    write_file("device.txt", single)
+    expect run_command("--stop fixed --answers springs.txt device.txt")
+      == CommandResult { stdout: expected, stderr: warning("springs.txt") }
+  })
+}
+
+test "standard input that doesn't end with LF gets the warning too" with scenarios {
+  expected = """
+    Tried 1 combination on 1 sample, from 1 factorization.
+
+    These solve every sample:
+    factor  answer  residual   cost  most corrections
+    single  single  single    3,624                 0
+
+    Cheapest: factor in single, answer in single, residual in single, at a cost of 3,624.
+    Allow 0 corrections. The dearest sample is bridge, at 3,624.
+
+    """
+  with_tool(() => {
+    expect run_command("--stop 5e-7", input: "{single}{bridge.trim_end()}")
+      == CommandResult { stdout: expected, stderr: warning("standard input") }
+  })
+}
