@@ -896,3 +896,25 @@ test "standard input that doesn't end with LF gets the warning too" with scenari
       == CommandResult { stdout: expected, stderr: warning("standard input") }
   })
 }
+
+test "a file that's cut anywhere but at the end of a line gets one warning" with scenarios {
+  whole = "system b\r\n2 = 35 # é\r\n\n{half}system c\n 4 = 1.5\n \n".bytes
+  cut = whole[..each(0..=whole.size)]
+  is_suspect = not cut.is_empty() and not cut.ends_with("\n")
+  with_tool(() => {
+    write_file("first", "{single}{third}")
+    write_file("second", concat([bridge, cut]))
+    write_file("last", "system last\n2 = 1")
+    done = run_command("--answers first second last")
+
+    // Apart from the warning, it's read as if its last line had ended.
+    write_file("second", concat([bridge, cut, "\n"]))
+    write_file("last", "system last\n2 = 1\n")
+    ended = run_command("--answers first second last")
+    expect done.exit_code == ended.exit_code and done.stdout == ended.stdout
+    if ended.exit_code != 2 {
+      expect done.stderr == (if is_suspect { warning("second") } else { "" }) + warning("last")
+      expect ended.stderr == ""
+    }
+  })
+}
