@@ -61,5 +61,7 @@
 - Input is read as UTF-8. In a name, any other byte becomes U+FFFD, so two such names may clash.
 - Files are read in the order that they're named, and only the first mistake is reported. So a file
   with no format and no system is named only if the files before it have no mistake.
+- A file that's refused gets no warning that it may have been cut short, though one that was read
+  before it may.
 - Each format needs all the settings but `fused`. A name is one word, and no two formats or two
   systems share one. A system can't run on from one file to the next.

@@ -42,6 +42,10 @@ It reads the files that you name, or else standard input. Formats and systems ma
 Lines end with LF or CR LF, and a file with any other line break inside a line is refused. So is a
 named file that has no `format` line and no `system`, such as one that a failed export left empty.
 
+If a file or standard input isn't empty and doesn't end with LF, a line on standard error says that
+it may have been cut short. It's still read, since some editors save files that way. A file that's
+cut at the end of a line can go unnoticed.
+
     # The bits of exponent and fraction, and the price of each operation.
     format half    exponent=5 fraction=10  add=24 multiply=26  divide=90  convert=8
     format single  exponent=8 fraction=23  add=90 multiply=160 divide=520 convert=14

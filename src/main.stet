@@ -84,11 +84,15 @@ fn add_file(edit study: Study, name: Str, path: Path?) {
   if path is not none and study.entry_count() == entries_before {
     fail BadInput { message: "{name} has no `format` line and no `system`" }
   }
+
+  if not bytes.is_empty() and not bytes.ends_with("\n") {
+    Log.line(diagnostic("{name} doesn't end with LF, so it may have been cut short"))
+  }
 }
 
-fn report_error(exit_code: u8, message: Str) -> u8 {
-  io.report(exit_code, "cheapest-precision: {system.unquoted_line(message)}")
-}
+fn diagnostic(message: Str) -> LogLine { "cheapest-precision: {system.unquoted_line(message)}" }
+
+fn report_error(exit_code: u8, message: Str) -> u8 { io.report(exit_code, diagnostic(message)) }
 
 fn main() -> u8 {
   // No report is printed unless every file that was named has been accepted.

@@ -4,6 +4,7 @@ import server/scenarios { CommandResult, run_command, start_command, write_file 
 const formats = """
   format half   exponent=5 fraction=10 add=1  multiply=1  divide=10  convert=0
   format single exponent=8 fraction=23 add=10 multiply=10 divide=500 convert=0
+
   """
 
 const third = "system third\n3 = 1\n"
@@ -88,6 +89,7 @@ test "if nothing solves every sample, each kind of failure is listed" with scena
       0 = 1
     system seventh
       7 = 1
+
     """
   expected = """
     Tried 1 combination on 5 samples, from 4 factorizations.
@@ -177,6 +179,7 @@ test "with a share, the report says how many corrections to allow" with scenario
     system pair
       4 1 = 1
       1 3 = 2
+
     """
   expected = """
     sample  factor  answer  residual   cost  corrections  misses by  outcome
@@ -231,6 +234,7 @@ test "a share can stop the device too soon, or fail to stop it at a passing answ
     system fine
       4 9 = 4
       3 4 = 7
+
     """
   expected = """
     sample  factor  answer  residual   cost  corrections  misses by  outcome
@@ -264,6 +268,7 @@ test "with fixed, each combination makes its own count of corrections on every s
       4 1 1 = 1
       1 3 1 = 0.25
       1 1 5 = 2
+
     """
   expected = """
     sample  factor  answer  residual    cost  corrections  misses by  outcome
@@ -307,6 +312,7 @@ test "a fixed count goes on past one that spoils a passing answer" with scenario
     system slow
       7 9 = 6
       4 6 = 2
+
     """
   expected = """
     sample  factor  answer  residual   cost  corrections  misses by  outcome
@@ -346,6 +352,7 @@ test "if no fixed count solves every sample, the trials are shown at the limit" 
     system slow
       7 9 = 6
       4 6 = 2
+
     """
   expected = """
     sample  factor  answer  residual   cost  corrections  misses by  outcome
@@ -375,6 +382,7 @@ test "a breakdown beyond the fixed count doesn't matter" with scenarios {
     system pair
       4 1 = 1
       1 3 = 2
+
     """
   expected = """
     sample  factor  answer  residual   cost  corrections  misses by  outcome
@@ -417,6 +425,7 @@ test "a breakdown within the fixed count fails a trial whose answer passed" with
     system pair
       4 1 = 1
       1 3 = 2
+
     """
   expected = """
     sample  factor  answer  residual   cost  corrections  misses by  outcome
@@ -483,6 +492,7 @@ test "a fused format is charged once for each of a system's 11 pairs" with scena
       4 2 2 = 14
       2 5 3 = 21
       2 3 6 = 26
+
     """
   expected = """
     sample  factor  answer  residual   cost  corrections  misses by  outcome
@@ -518,6 +528,7 @@ test "a fused instruction is used even if it's dearer than a multiply and an add
       2 3 6 = 26
     system one
       2 = 1
+
     """
   expected = """
     sample  factor  answer  residual   cost  corrections  misses by  outcome
@@ -571,6 +582,7 @@ test "with fixed, one format may fuse for free while another doesn't fuse" with 
     system thirds
       2 1 = 1
       1 2 = 1
+
     """
   expected = """
     sample  factor  answer  residual    cost  corrections  misses by  outcome
@@ -612,6 +624,7 @@ test "with a share, the residual is fused and the limit is still a multiply" wit
       4 2 2 = 14
       2 5 3 = 21
       2 3 6 = 26
+
     """
   expected = """
     sample  factor  answer  residual   cost  corrections  misses by  outcome
@@ -645,6 +658,7 @@ test "a correction is still added at the price of an add" with scenarios {
     system thirds
       2 1 = 1
       1 2 = 1
+
     """
   expected = """
     sample  factor  answer  residual   cost  corrections  misses by  outcome
@@ -690,6 +704,7 @@ test "a mistake in a fused format exits with 2" with scenarios {
       4 2 2 = 14
       2 5 3 = 21
       2 3 6 = 26
+
     """
   with_tool(() => {
     expect run_command("", input: input) == refusal("standard input, line 1: {message}")
