@@ -933,3 +933,10 @@ test "a file that's cut anywhere but at the end of a line gets one warning" with
     }
   })
 }
+
+test "more than 100000 corrections are refused" with scenarios {
+  with_tool(() => {
+    expect run_command("--stop fixed -n 100001", input: "{single}{bridge}")
+      == refusal("--max-corrections must be 0 to 100000 (see --help)")
+  })
+}
