@@ -100,6 +100,9 @@ fn main() -> u8 {
     any cli.read<Options>(_, _, _, _, _) returned options { read_study(options.files) returned _ }
   }
 
+  // No search is started that may correct more often than any device would.
+  claim before search.run(_, _, wanted) { wanted.max_corrections <= 100_000 }
+
   options = cli.read<Options>("cheapest-precision") catch e { return cli.report(e) }
   (goal, input) = (read_goal(options), read_study(options.files)) catch e {
     return report_error(2, e.message)

@@ -940,3 +940,19 @@ test "more than 100000 corrections are refused" with scenarios {
       == refusal("--max-corrections must be 0 to 100000 (see --help)")
   })
 }
+
+test "every rule allows 0 to 100000 corrections, and no other count" with scenarios {
+  rule = each("exact", "fixed", "5e-7")
+  count = each(-1, 0, 100_000, 100_001, 3_000_000, Int.max_value())
+  with_tool(() => {
+    done = run_command(
+      "--stop {rule} {each("-n", "--max-corrections")} {count}",
+      input: "{single}{bridge}",
+    )
+    if 0 <= count <= 100_000 {
+      expect done.exit_code == 0
+    } else {
+      expect done == refusal("--max-corrections must be 0 to 100000 (see --help)")
+    }
+  })
+}
