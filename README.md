@@ -29,7 +29,7 @@ Build it with `stet build`, which writes tmp/main. Then:
 | Option | Meaning |
 |-|-|
 | `-t`, `--tolerance SHARE` | An answer passes if no entry of b - Ax is larger than this share of b's largest. It's 1e-6 by default. |
-| `-n`, `--max-corrections N` | How many corrections a trial may make. It's 20 by default. |
+| `-n`, `--max-corrections N` | How many corrections a trial may make, from 0 to 100000. It's 20 by default. |
 | `--stop RULE` | When the device stops correcting: `exact`, `fixed` or a share such as `5e-7`. It's `exact` by default. See "When the device stops". |
 | `--details` | First list every trial, with its cost, its exact residual (rounded up to two digits) and its outcome. |
 | `--answers` | Also print the recommended combination's answers, with every digit. |
@@ -145,6 +145,7 @@ Proved about the recommendation:
 Proved about the input:
 - No report is printed unless every file that you named added a format or a system. That's checked on
   every run. That a good file is accepted, and read rightly, is only tested.
+- No search is started with a `-n` above 100000.
 
 Proved about the arithmetic:
 - In every format, an add, a subtract, a multiply, a fused multiply-add, a divide, a conversion and

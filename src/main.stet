@@ -19,11 +19,13 @@ import ./trial { Goal, Stop }
 data Options {
   files: List<cli.File>,
   tolerance: Text = "1e-6",  // the largest residual that passes, as a share of the largest constant
-  max_corrections: Size = 20,  // how many corrections a trial may make
+  max_corrections: Corrections = 20,  // how many corrections a trial may make
   stop: Text = "exact",  // when the device stops correcting: exact, fixed or a share such as 5e-7
   details: Bool,  // first list every trial, with its exact residual
   answers: Bool,  // also print the recommended combination's answers, exactly
 }
+
+type Corrections = Int where 0 <= it <= 100_000
 
 Options is cli.Cli {
   files as "FILE",

@@ -56,3 +56,12 @@ expect_recommendation 'Tried 20 combinations on 1 sample' "$device" wide_and_lon
 
 # No count suits the narrow formats here, so they make every correction that's allowed.
 expect_recommendation 'Tried 20 combinations on 3 samples' --max-corrections 20000 "$device" few
+
+# This system has no answer, and some of its trials never repeat one, so they run to the largest -n.
+printf 'system none\n0.1 0.3 = 1\n0.3 0.9 = 2\n' > none
+for rule in exact fixed 5e-7; do
+  code=0
+  "$PROGRAM" --details --stop "$rule" -n 100000 "$device" none > out || code=$?
+  [ "$code" = 1 ]
+  grep -q ' 100000 .* stalled: out of corrections$' out
+done

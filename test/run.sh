@@ -20,5 +20,6 @@ expect_exit() {
 }
 
 expect_exit 1 --tolerance 1e-20 > out
+expect_exit 0 --stop fixed -n 100000 > out
 expect_exit 2 missing > out
 if [ -w /dev/full ]; then expect_exit 3 > /dev/full; fi
