@@ -89,6 +89,19 @@ On four cores, 20,000 systems of 8 equations in four formats take about 4 second
 equations takes about 10. With `--stop fixed`, the first takes four times as long and twice the
 memory, and the time grows with `-n`. With `fused` in every format, the second takes about 15.
 
+## What "solved" means
+**The tolerance limits the residual, and not the error in the answer.** If a system is singular or
+nearly so, answers that are far apart can all pass. With the example device, each of these, run by
+itself, is solved at a tolerance of 1e-6, and the report doesn't warn of it:
+
+    system near      # Solved with x = 0.988 and y = 1.012, where both are 1.
+      1 1.0039  = 2.0039
+      1 1.00391 = 2.00391
+
+    system singular  # Solved with x = 4 and y = 0, which is one of endlessly many answers.
+      0.1 0.3 = 0.4
+      0.3 0.9 = 1.2
+
 ## When the device stops
 Under every rule, the exact check against `--tolerance` judges the answer, at no cost.
 

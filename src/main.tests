@@ -956,3 +956,27 @@ test "every rule allows 0 to 100000 corrections, and no other count" with scenar
     }
   })
 }
+
+test "the tolerance limits the residual, and not the error in the answer" with scenarios {
+  near = "system near\n1 1.0039 = 2.0039\n1 1.00391 = 2.00391\n"
+  singular = "system singular\n0.1 0.3 = 0.4\n0.3 0.9 = 1.2\n"
+  expected = """
+    Tried 1 combination on 1 sample, from 1 factorization.
+
+    These solve every sample:
+    factor  answer  residual   cost  most corrections
+    single  single  single    2,450                 0
+
+    Cheapest: factor in single, answer in single, residual in single, at a cost of 2,450.
+    {caution}
+
+    """
+  with_tool(() => {
+    expect run_command("--stop exact -n 100000", input: "{single}{near}")
+      == CommandResult { stdout: expected }
+    expect run_command("--answers", input: "{device}{near}").stdout
+      .ends_with("by 7.0e-8:\n  x1 = 0.9879047870635986328125\n  x2 = 1.012048244476318359375\n")
+    expect run_command("--answers", input: "{device}{singular}").stdout
+      .ends_with("by 0:\n  x1 = 4\n  x2 = 0\n")
+  })
+}
