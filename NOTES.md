@@ -1,9 +1,7 @@
 # Notes
 
 ## Open questions about the spec
-- Does your fused instruction round once? The ticket gives only its price, and its cases come out
-  the same either way. It's taken to, as IEEE 754's does and as rule 3 asks of any one operation. So
-  `fused` can change a trial's answer, its corrections and its outcome, as well as its cost.
+None.
 
 ## Rules that must always hold
 1. A sample is called solved only if my device would stop at that very answer, and its residual,
@@ -13,7 +11,7 @@
    that does so is cheaper. If there's one that solves them all, I get a recommendation. With
    `--stop fixed`, that goes for the combination and its count, against every allowed count.
 3. Each simulated operation gives its exact result rounded once, as my device would. A fused
-   multiply-add is one operation, so its product is neither rounded nor checked for an overflow.
+   multiply-add is one operation, so its product isn't rounded, and only its result can overflow.
 4. A number that's too large for its format is reported as an overflow, and is never carried on with.
 5. A trial's cost is exactly the sum of the prices of what my device would run under my stopping
    rule, including the factorization that the trials share.

@@ -76,3 +76,8 @@ examples/device.txt. "The example" adds examples/samples.txt.
 10. **Wide searches are costly.** The example with `--stop fixed -n 1000000` takes 37 seconds, where
     the other rules answer at once. 138 formats on 20 samples of 8 equations take 14 seconds and
     1.1 GB, and each further sample adds about 50 MB.
+
+## 2027-01-09: what the owner decided
+The fused instruction does round once (1). README.md shows that a small residual can hide a wrong
+answer (2). An empty file is refused (3), `-n` is at most 100000 (4 and 10), the default report has a
+caution (6), and a file that doesn't end with LF gets a warning (7). The rest stay as they are.
