@@ -980,3 +980,9 @@ test "the tolerance limits the residual, and not the error in the answer" with s
       .ends_with("by 0:\n  x1 = 4\n  x2 = 0\n")
   })
 }
+
+test "--help gives the limit on corrections" with scenarios {
+  with_tool(() => {
+    expect run_command("--help").stdout.contains("may make (0 to 100000)")
+  })
+}
