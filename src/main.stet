@@ -98,6 +98,7 @@ fn report_error(exit_code: u8, message: Str) -> u8 { io.report(exit_code, diagno
 
 fn main() -> u8 {
   // No report is printed unless every file that was named has been accepted.
+  claim never uses Stdout except [io.with_stdout, cli.read, cli.report]
   claim before io.with_stdout(_) {
     any cli.read<Options>(_, _, _, _, _) returned options { read_study(options.files) returned _ }
   }
