@@ -42,10 +42,6 @@ It reads the files that you name, or else standard input. Formats and systems ma
 Lines end with LF or CR LF, and a file with any other line break inside a line is refused. So is a
 named file that has no `format` line and no `system`, such as one that a failed export left empty.
 
-If a file or standard input isn't empty and doesn't end with LF, a line on standard error says that
-it may have been cut short. It's still read, since some editors save files that way. A file that's
-cut at the end of a line can go unnoticed.
-
     # The bits of exponent and fraction, and the price of each operation.
     format half    exponent=5 fraction=10  add=24 multiply=26  divide=90  convert=8
     format single  exponent=8 fraction=23  add=90 multiply=160 divide=520 convert=14
@@ -57,6 +53,10 @@ cut at the end of a line can go unnoticed.
 A format is laid out as in IEEE 754, with 2 to 11 bits of exponent and 1 to 52 of fraction. It has
 subnormals, and rounds to the nearest float with ties to even. Prices are whole numbers, in any unit.
 A system is square, and its numbers are exact decimals, with exponents from -9999 to 9999.
+
+**A file that's cut short.** If a file or standard input isn't empty and doesn't end with LF, a line
+on standard error says that it may have been cut short. It's still read, since some editors save
+files that way. A file that's cut at the end of a line can go unnoticed.
 
 **A fused multiply-add.** If a format has one, add its price anywhere among the settings, as in
 `fused=30`. It's the only setting that you may leave out. That format then runs the one instruction
