@@ -1,66 +1,52 @@
 // These tests run the real main on a simulated machine.
 import server/scenarios { CommandResult, run_command, start_command, write_file }
-
-const formats = """
-  format half   exponent=5 fraction=10 add=1  multiply=1  divide=10  convert=0
-  format single exponent=8 fraction=23 add=10 multiply=10 divide=500 convert=0
-
-  """
-
-const third = "system third\n3 = 1\n"
-
-const caution =
-  "This assumes a free, exact test for stopping. Before you build it, try --stop fixed or a share."
-
-fn with_tool(scene: fn()) {
-  scenarios.run(main, autostart: false, files: [("formats", formats), ("third", third)], scene)
+import ./command/setup {
+  bfloat, caution, double, fused, half, large, pair, refusal, single, springs, third, three_formats,
+  with_tool,
 }
 
-fn refusal(message: Str) -> CommandResult {
-  CommandResult { exit_code: 2, stderr: "cheapest-precision: {message}\n" }
-}
-
-// In halves, each solution is one division. A correction in singles multiplies once and adds twice.
+// In doubles, the answer takes four converts and a division: 4 * 24 + 2,400. From a half's factors,
+// it costs 8 + 24 to load and 8 + 90 + 24 to solve. The correction then costs 24 to load the
+// matrix, 620 + 190 for the residual, 8 + 90 + 24 to solve and 190 to add.
 test "the cheapest combination is recommended, with costs worked by hand" with scenarios {
   expected = """
     Tried 4 combinations on 1 sample, from 2 factorizations.
 
     These solve every sample:
-    factor  answer  residual  cost  most corrections
-    half    single  single      50                 1
-    single  single  single     500                 0
+    factor  answer  residual   cost  most corrections
+    half    double  double    1,300                 1
+    double  double  double    2,496                 0
 
     These fail on at least one sample:
     factor  answer  residual  solved  failures
     half    half    half         0/1  stalls on third
-    half    half    single       0/1  stalls on third
+    half    half    double       0/1  stalls on third
 
-    Cheapest: factor in half, answer in single, residual in single, at a cost of 50.
+    Cheapest: factor in half, answer in double, residual in double, at a cost of 1,300.
     {caution}
 
     """
   with_tool(() => {
     expect run_command("formats third") == CommandResult { stdout: expected }
-    expect run_command("", input: "{third}{formats}") == CommandResult { stdout: expected }
+    expect run_command("", input: "{third}{half}{double}") == CommandResult { stdout: expected }
   })
 }
 
 test "the tolerance and the limit on corrections change the recommendation" with scenarios {
   with_tool(() => {
     expect run_command("formats third -t 0.001").stdout
-      .ends_with("residual in half, at a cost of 10.\n{caution}\n")
+      .ends_with("residual in half, at a cost of 122.\n{caution}\n")
     expect run_command("formats third -n 0").stdout
-      .ends_with("residual in single, at a cost of 500.\n{caution}\n")
+      .ends_with("residual in double, at a cost of 2,496.\n{caution}\n")
   })
 }
 
 test "by default the tolerance is 1e-6, and a trial may make 20 corrections" with scenarios {
-  flat_half = "format half exponent=5 fraction=10 add=1 multiply=1 divide=1 convert=1\n"
-  diverging = "{formats}\nsystem a\n1 1.0004 = 1\n1.0004 1.0006 = 2"
+  diverging = "{half}{single}system a\n1 1.0004 = 1\n1.0004 1.0006 = 2"
   with_tool(() => {
     // A half rounds both coefficients to 1, and so answers 1.
-    expect run_command("", input: "{flat_half}system a\n0.999999 = 1").exit_code == 0
-    expect run_command("", input: "{flat_half}system a\n0.999998999999 = 1").exit_code == 1
+    expect run_command("", input: "{half}system a\n0.999999 = 1").exit_code == 0
+    expect run_command("", input: "{half}system a\n0.999998999999 = 1").exit_code == 1
     rows = run_command("--details", input: diverging).stdout.lines().map(row => row.words().list())
     expect rows.any(row => row is ["a", "half", "single", "single", _, "20", _, "stalled:", ..])
   })
@@ -78,7 +64,7 @@ test "the samples in every file are tried" with scenarios {
 
 test "if nothing solves every sample, each kind of failure is listed" with scenarios {
   input = """
-    format half exponent=5 fraction=10 add=1 multiply=1 divide=1 convert=1
+    {half}
     system third
       3 = 1
     system huge
@@ -109,11 +95,11 @@ test "if nothing solves every sample, each kind of failure is listed" with scena
 test "--details lists each trial's outcome and exact residual" with scenarios {
   // A half's third is 1365 / 4096, which misses by 2^-12. After a correction, it misses by 2^-24.
   expected = """
-    sample  factor  answer  residual  cost  corrections  misses by  outcome
-    third   half    half    half        23            1     2.5e-4  stalled: the answer repeats
-    third   half    half    single      41            1     2.5e-4  stalled: the answer repeats
-    third   half    single  single      50            1     6.0e-8  solved
-    third   single  single  single     500            0     3.0e-8  solved
+    sample  factor  answer  residual   cost  corrections  misses by  outcome
+    third   half    half    half        302            1     2.5e-4  stalled: the answer repeats
+    third   half    half    double    1,126            1     2.5e-4  stalled: the answer repeats
+    third   half    double  double    1,300            1     6.0e-8  solved
+    third   double  double  double    2,496            0    5.6e-17  solved
 
     Tried
     """
@@ -121,7 +107,8 @@ test "--details lists each trial's outcome and exact residual" with scenarios {
     expect run_command("formats third --details").stdout.starts_with(expected)
     expect run_command("formats third --details -n 0").stdout
       .contains("2.5e-4  stalled: out of corrections\n")
-    broken = run_command("--details", input: "{formats}\nsystem a\n1e9 = 1\nsystem b\n0 = 1").stdout
+    broken =
+      run_command("--details", input: "{half}{single}system a\n1e9 = 1\nsystem b\n0 = 1").stdout
     expect broken.contains("-  overflow in the input\n") and broken.contains("-  zero pivot\n")
   })
 }
@@ -129,7 +116,7 @@ test "--details lists each trial's outcome and exact residual" with scenarios {
 test "--answers prints the recommended combination's answers, if there is one" with scenarios {
   with_tool(() => {
     expect run_command("formats third --answers").stdout.ends_with(
-      "of 50.\n{caution}\n\nthird misses by 6.0e-8:\n  x1 = 0.333333313465118408203125\n"
+      "of 1,300.\n{caution}\n\nthird misses by 6.0e-8:\n  x1 = 0.333333313465118408203125\n"
     )
     expect run_command("formats third --answers -t 0") == run_command("formats third -t 0")
   })
@@ -166,19 +153,13 @@ test "a reader that goes away ends the tool with 141" with scenarios {
   })
 }
 
-const half = "format half exponent=5 fraction=10 add=24 multiply=26 divide=90 convert=8\n"
-const bfloat = "format bfloat exponent=8 fraction=7 add=20 multiply=16 divide=60 convert=6\n"
-const single = "format single exponent=8 fraction=23 add=90 multiply=160 divide=520 convert=14\n"
-
 test "with a share, the report says how many corrections to allow" with scenarios {
   input = """
     {half}{single}
     system bridge
       4 1 = 1
       1 3 = 0.25
-    system pair
-      4 1 = 1
-      1 3 = 2
+    {pair}
 
     """
   expected = """
@@ -264,7 +245,7 @@ test "with fixed, each combination makes its own count of corrections on every s
     system easy
       2 0 = 1
       0 4 = 1
-    system bridge
+    system triple
       4 1 1 = 1
       1 3 1 = 0.25
       1 1 5 = 2
@@ -276,10 +257,10 @@ test "with fixed, each combination makes its own count of corrections on every s
     easy    half    half    single     4,732            3          0  solved
     easy    half    single  single     2,084            1          0  solved
     easy    single  single  single     2,450            0          0  solved
-    bridge  half    half    half       4,654            3     5.5e-4  stalled: out of corrections
-    bridge  half    half    single    10,324            3     1.3e-4  stalled: out of corrections
-    bridge  half    single  single     4,552            1     2.7e-7  solved
-    bridge  single  single  single     6,122            0     1.9e-8  solved
+    triple  half    half    half       4,654            3     5.5e-4  stalled: out of corrections
+    triple  half    half    single    10,324            3     1.3e-4  stalled: out of corrections
+    triple  half    single  single     4,552            1     2.7e-7  solved
+    triple  single  single  single     6,122            0     1.9e-8  solved
 
     Tried 4 combinations on 2 samples, from 4 factorizations.
 
@@ -290,11 +271,11 @@ test "with fixed, each combination makes its own count of corrections on every s
 
     These fail on at least one sample:
     factor  answer  residual  solved  failures
-    half    half    half         1/2  stalls on bridge
-    half    half    single       1/2  stalls on bridge
+    half    half    half         1/2  stalls on triple
+    half    half    single       1/2  stalls on triple
 
     Cheapest: factor in half, answer in single, residual in single, at a cost of 6,636.
-    Always make 1 correction. The dearest sample is bridge, at 4,552.
+    Always make 1 correction. The dearest sample is triple, at 4,552.
 
     """
   with_tool(() => {
@@ -379,9 +360,7 @@ test "a breakdown beyond the fixed count doesn't matter" with scenarios {
     {bfloat}{half}
     system stiff
       131072 = 1024
-    system pair
-      4 1 = 1
-      1 3 = 2
+    {pair}
 
     """
   expected = """
@@ -422,9 +401,7 @@ test "a breakdown within the fixed count fails a trial whose answer passed" with
     {bfloat}{half}
     system stiff
       131072 = 1024
-    system pair
-      4 1 = 1
-      1 3 = 2
+    {pair}
 
     """
   expected = """
@@ -485,15 +462,10 @@ test "any other rule for stopping exits with 2" with scenarios {
   })
 }
 
-test "a fused format is charged once for each of a system's 11 pairs" with scenarios {
-  input = """
-    format half exponent=5 fraction=10 add=24 multiply=26 divide=90 convert=8 fused=30
-    system frame
-      4 2 2 = 14
-      2 5 3 = 21
-      2 3 6 = 26
+const frame = "system frame\n4 2 2 = 14\n2 5 3 = 21\n2 3 6 = 26\n"
 
-    """
+test "a fused format is charged once for each of a system's 11 pairs" with scenarios {
+  input = "{fused(half, 30)}{frame}"
   expected = """
     sample  factor  answer  residual   cost  corrections  misses by  outcome
     frame   half    half    half      1,014            0          0  solved
@@ -520,12 +492,8 @@ test "a fused format is charged once for each of a system's 11 pairs" with scena
 
 test "a fused instruction is used even if it's dearer than a multiply and an add" with scenarios {
   input = """
-    format half exponent=5 fraction=10 add=24 multiply=26 divide=90 convert=8
-    format dear fused=60 exponent=5 fraction=10 add=24 multiply=26 divide=90 convert=8
-    system frame
-      4 2 2 = 14
-      2 5 3 = 21
-      2 3 6 = 26
+    {half}{half.replace("half", "dear fused=60")}
+    {frame}
     system one
       2 = 1
 
@@ -573,12 +541,8 @@ test "a fused instruction is used even if it's dearer than a multiply and an add
 
 test "with fixed, one format may fuse for free while another doesn't fuse" with scenarios {
   input = """
-    format half exponent=5 fraction=10 add=24 multiply=26 divide=90 convert=8 fused=0
-    format single exponent=8 fraction=23 add=90 multiply=160 divide=520 convert=14
-    system frame
-      4 2 2 = 14
-      2 5 3 = 21
-      2 3 6 = 26
+    {fused(half, 0)}{single}
+    {frame}
     system thirds
       2 1 = 1
       1 2 = 1
@@ -617,15 +581,7 @@ test "with fixed, one format may fuse for free while another doesn't fuse" with 
 }
 
 test "with a share, the residual is fused and the limit is still a multiply" with scenarios {
-  input = """
-    format half exponent=5 fraction=10 add=24 multiply=26 divide=90 convert=8 fused=30
-    format single exponent=8 fraction=23 add=90 multiply=160 divide=520 convert=14 fused=170
-    system frame
-      4 2 2 = 14
-      2 5 3 = 21
-      2 3 6 = 26
-
-    """
+  input = "{fused(half, 30)}{fused(single, 170)}{frame}"
   expected = """
     sample  factor  answer  residual   cost  corrections  misses by  outcome
     frame   half    half    half      1,318            0          0  solved
@@ -653,8 +609,7 @@ test "with a share, the residual is fused and the limit is still a multiply" wit
 
 test "a correction is still added at the price of an add" with scenarios {
   input = """
-    format half exponent=5 fraction=10 add=24 multiply=26 divide=90 convert=8 fused=30
-    format single exponent=8 fraction=23 add=90 multiply=160 divide=520 convert=14 fused=170
+    {fused(half, 30)}{fused(single, 170)}
     system thirds
       2 1 = 1
       1 2 = 1
@@ -698,27 +653,17 @@ test "a mistake in a fused format exits with 2" with scenarios {
     ("multiply=26 fused=30 fused=30", "fused is set twice"),
     ("fused=30", "the format needs a value for multiply"),
   )
-  input = """
-    format half exponent=5 fraction=10 add=24 divide=90 convert=8 {prices}
-    system frame
-      4 2 2 = 14
-      2 5 3 = 21
-      2 3 6 = 26
-
-    """
+  input = "{half.replace("multiply=26", prices)}{frame}"
   with_tool(() => {
     expect run_command("", input: input) == refusal("standard input, line 1: {message}")
   })
 }
 
 test "fusing changes the arithmetic, and not just its price" with scenarios {
-  // The first answer is exact, but in b - Ax the product 2 * 40000 is too large for a half.
-  system = "system large\n2 -1 = 40000\n0 1 = 40000\n"
-  fused_half = half.replace("\n", " fused=50\n")
   with_tool(() => {
-    expect run_command("--stop 0 --details", input: "{half}{system}").stdout
+    expect run_command("--stop 0 --details", input: "{half}{large}").stdout
       .contains("0  overflow in the residual\n")
-    expect run_command("--stop 0 --details", input: "{fused_half}{system}").stdout
+    expect run_command("--stop 0 --details", input: "{fused(half, 50)}{large}").stdout
       .contains("0  solved\n")
   })
 }
@@ -726,12 +671,6 @@ test "fusing changes the arithmetic, and not just its price" with scenarios {
 test "--help describes fused" with scenarios {
   with_tool(() => { expect run_command("--help").stdout.contains("`fused=30`") })
 }
-
-const device = "{bfloat}{half}{single}"
-const bridge = "system bridge\n4 1 = 1\n1 3 = 2\n"
-
-const springs =
-  "system springs\n210000 -90000 0 = 0\n-90000 165000 -75000 = 120\n0 -75000 75000 = 350\n"
 
 test "by default, a recommendation is followed by a caution, and then by any answers"
     with scenarios {
@@ -764,7 +703,7 @@ test "by default, a recommendation is followed by a caution, and then by any ans
 
     """
   with_tool(() => {
-    write_file("device.txt", device)
+    write_file("device.txt", three_formats)
     write_file("springs.txt", springs)
     expect run_command("-t 1e-2 --answers device.txt springs.txt")
       == CommandResult { stdout: expected }
@@ -777,13 +716,13 @@ test "there's no caution if nothing is recommended" with scenarios {
 
     These fail on at least one sample:
     factor  answer  residual  solved  failures
-    bfloat  bfloat  bfloat       0/1  stalls on bridge
+    bfloat  bfloat  bfloat       0/1  stalls on pair
 
     No combination solves every sample.
 
     """
   with_tool(() => {
-    expect run_command("--stop exact", input: "{bfloat}{bridge}")
+    expect run_command("--stop exact", input: "{bfloat}{pair}")
       == CommandResult { exit_code: 1, stdout: expected }
   })
 }
@@ -805,7 +744,10 @@ test "every recommendation is followed by how to stop, or else by the caution" (
 
   flags = if shows_more { "--details --answers" } else { "" }
   with_tool(() => {
-    done = run_command("{option} {flags}", input: "{device}system a\n{coefficient} = {constant}\n")
+    done = run_command(
+      "{option} {flags}",
+      input: "{three_formats}system a\n{coefficient} = {constant}\n",
+    )
     lines = done.stdout.lines()
     recommended_at = lines.find_where(line => line.starts_with("Cheapest: "))
     expect done.exit_code == if recommended_at is none { 1 } else { 0 }
@@ -816,13 +758,13 @@ test "every recommendation is followed by how to stop, or else by the caution" (
 
 test "an empty file is refused, so that its samples aren't dropped" with scenarios {
   with_tool(() => {
-    write_file("device.txt", device)
-    write_file("bridge.txt", bridge)
+    write_file("device.txt", three_formats)
+    write_file("pair.txt", pair)
     write_file("springs.txt", "")
     write_file("export.txt", "\u{feff}# Exported samples\r\n\r\n")
-    expect run_command("device.txt bridge.txt springs.txt")
+    expect run_command("device.txt pair.txt springs.txt")
       == refusal("springs.txt has no `format` line and no `system`")
-    expect run_command("--stop fixed export.txt device.txt bridge.txt")
+    expect run_command("--stop fixed export.txt device.txt pair.txt")
       == refusal("export.txt has no `format` line and no `system`")
     expect run_command("springs.txt export.txt")
       == refusal("springs.txt has no `format` line and no `system`")
@@ -903,11 +845,11 @@ test "standard input that doesn't end with LF gets the warning too" with scenari
     single  single  single    3,624                 0
 
     Cheapest: factor in single, answer in single, residual in single, at a cost of 3,624.
-    Allow 0 corrections. The dearest sample is bridge, at 3,624.
+    Allow 0 corrections. The dearest sample is pair, at 3,624.
 
     """
   with_tool(() => {
-    expect run_command("--stop 5e-7", input: "{single}{bridge.trim_end()}")
+    expect run_command("--stop 5e-7", input: "{single}{pair.trim_end()}")
       == CommandResult { stdout: expected, stderr: warning("standard input") }
   })
 }
@@ -918,12 +860,12 @@ test "a file that's cut anywhere but at the end of a line gets one warning" with
   is_suspect = not cut.is_empty() and not cut.ends_with("\n")
   with_tool(() => {
     write_file("first", "{single}{third}")
-    write_file("second", concat([bridge, cut]))
+    write_file("second", concat([pair, cut]))
     write_file("last", "system last\n2 = 1")
     done = run_command("--answers first second last")
 
     // Apart from the warning, it's read as if its last line had ended.
-    write_file("second", concat([bridge, cut, "\n"]))
+    write_file("second", concat([pair, cut, "\n"]))
     write_file("last", "system last\n2 = 1\n")
     ended = run_command("--answers first second last")
     expect done.exit_code == ended.exit_code and done.stdout == ended.stdout
@@ -936,7 +878,7 @@ test "a file that's cut anywhere but at the end of a line gets one warning" with
 
 test "more than 100000 corrections are refused" with scenarios {
   with_tool(() => {
-    expect run_command("--stop fixed -n 100001", input: "{single}{bridge}")
+    expect run_command("--stop fixed -n 100001", input: "{single}{pair}")
       == refusal("--max-corrections must be 0 to 100000 (see --help)")
   })
 }
@@ -947,7 +889,7 @@ test "every rule allows 0 to 100000 corrections, and no other count" with scenar
   with_tool(() => {
     done = run_command(
       "--stop {rule} {each("-n", "--max-corrections")} {count}",
-      input: "{single}{bridge}",
+      input: "{single}{pair}",
     )
     if 0 <= count <= 100_000 {
       expect done.exit_code == 0
@@ -974,9 +916,9 @@ test "the tolerance limits the residual, and not the error in the answer" with s
   with_tool(() => {
     expect run_command("--stop exact -n 100000", input: "{single}{near}")
       == CommandResult { stdout: expected }
-    expect run_command("--answers", input: "{device}{near}").stdout
+    expect run_command("--answers", input: "{three_formats}{near}").stdout
       .ends_with("by 7.0e-8:\n  x1 = 0.9879047870635986328125\n  x2 = 1.012048244476318359375\n")
-    expect run_command("--answers", input: "{device}{singular}").stdout
+    expect run_command("--answers", input: "{three_formats}{singular}").stdout
       .ends_with("by 0:\n  x1 = 4\n  x2 = 0\n")
   })
 }
