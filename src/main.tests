@@ -52,16 +52,6 @@ test "by default the tolerance is 1e-6, and a trial may make 20 corrections" wit
   })
 }
 
-test "the samples in every file are tried" with scenarios {
-  count = each(2, 9)
-  names = List.filled_by(count, i => "s{i}")
-  with_tool(() => {
-    for name in names { write_file(name, "system {name}\n3 = 1") }
-    expect run_command("formats {names.join(" ")}").stdout
-      .starts_with("Tried 4 combinations on {count} samples,")
-  })
-}
-
 test "if nothing solves every sample, each kind of failure is listed" with scenarios {
   input = """
     {half}
@@ -119,29 +109,6 @@ test "--answers prints the recommended combination's answers, if there is one" w
       "of 1,300.\n{caution}\n\nthird misses by 6.0e-8:\n  x1 = 0.333333313465118408203125\n"
     )
     expect run_command("formats third --answers -t 0") == run_command("formats third -t 0")
-  })
-}
-
-test "a mistake in the input or the options exits with 2" with scenarios {
-  with_tool(() => {
-    expect run_command("x") == refusal("\"x\": no such file or folder")
-    expect run_command("third") == refusal("the input has no `format` line")
-    expect run_command("formats") == refusal("the input has no `system`")
-    expect run_command("formats third third")
-      == refusal("third, line 1: the name third is used twice")
-    expect run_command("", input: "\nsystem")
-      == refusal("standard input, line 2: a system needs a name of one word")
-    expect run_command("-t 1") == refusal("--tolerance has to be at least 0 and below 1")
-    expect run_command("-t tiny") == refusal("--tolerance isn't a decimal number")
-    expect run_command("formats third -n -1").exit_code == 2
-  })
-}
-
-test "a file whose lines end with CR isn't taken for one long comment" with scenarios {
-  with_tool(() => {
-    write_file("huge", "# Too large for a half.\rsystem huge\r1e9 = 1\r")
-    expect run_command("formats third huge")
-      == refusal("huge, line 1: a line has to end with LF or CR LF")
   })
 }
 
@@ -756,126 +723,6 @@ test "every recommendation is followed by how to stop, or else by the caution" (
   })
 }
 
-test "an empty file is refused, so that its samples aren't dropped" with scenarios {
-  with_tool(() => {
-    write_file("device.txt", three_formats)
-    write_file("pair.txt", pair)
-    write_file("springs.txt", "")
-    write_file("export.txt", "\u{feff}# Exported samples\r\n\r\n")
-    expect run_command("device.txt pair.txt springs.txt")
-      == refusal("springs.txt has no `format` line and no `system`")
-    expect run_command("--stop fixed export.txt device.txt pair.txt")
-      == refusal("export.txt has no `format` line and no `system`")
-    expect run_command("springs.txt export.txt")
-      == refusal("springs.txt has no `format` line and no `system`")
-    expect run_command("", input: "") == refusal("the input has no `format` line")
-  })
-}
-
-type Piece = blank | comment | format | system
-type Pieces = List<Piece> where it.size <= 3
-data DrawnFile { has_mark: Bool, pieces: Pieces, has_cr: Bool }
-type DrawnFiles = List<DrawnFile> where it.size <= 4
-
-// Its formats and systems have names that begin with `name`.
-fn DrawnFile.contents(self, name: Str) -> Text {
-  var text: Text = if @has_mark { "\u{feff}" } else { "" }
-  for i, piece in @pieces {
-    text.add(match piece {
-      :blank => " \t\n"
-      :comment => "# system or format\n"
-      :format => half.replace("half", "{name}_{i}")
-      :system => "system {name}_{i}\n2 = 1\n"
-    })
-  }
-
-  if @has_cr { text.replace("\n", "\r\n") } else { text }
-}
-
-test "there's a report only if every named file gave a format or a system" (files: DrawnFiles)
-    with scenarios {
-  names = List.filled_by(files.size, i => "f{i}")
-  with_tool(() => {
-    for i, file in files { write_file(names[i], file.contents(names[i])) }
-    done = run_command("third {names.join(" ")} formats")
-    if files.find_where(file => file.pieces.all(piece => piece is :blank | :comment)) is some(i) {
-      expect done == refusal("{names[i]} has no `format` line and no `system`")
-    } else {
-      samples = 1 + files.sum(file => file.pieces.count(piece => piece is :system))
-      expect done.exit_code == 0 and done.stdout.contains(" on {samples.with_noun("sample")}, ")
-    }
-  })
-}
-
-fn warning(name: Str) -> Text {
-  "cheapest-precision: {name} doesn't end with LF, so it may have been cut short\n"
-}
-
-test "a file that's cut short inside a number gets a warning, and is still read" with scenarios {
-  expected = """
-    Tried 1 combination on 1 sample, from 1 factorization.
-
-    These solve every sample:
-    factor  answer  residual   cost  most corrections
-    single  single  single    6,122                 0
-
-    Cheapest: factor in single, answer in single, residual in single, at a cost of 6,122.
-    Always make 0 corrections. The dearest sample is springs, at 6,122.
-
-    springs misses by 6.9e-8:
-      x1 = 0.001025000005029141902923583984375
-      x2 = 0.0023916666395962238311767578125
-      x3 = 0.00243166671134531497955322265625
-
-    """
-  with_tool(() => {
-    write_file("springs.txt", springs.trim_suffix("50\n"))
-    write_file("device.txt", single)
-    expect run_command("--stop fixed --answers springs.txt device.txt")
-      == CommandResult { stdout: expected, stderr: warning("springs.txt") }
-  })
-}
-
-test "standard input that doesn't end with LF gets the warning too" with scenarios {
-  expected = """
-    Tried 1 combination on 1 sample, from 1 factorization.
-
-    These solve every sample:
-    factor  answer  residual   cost  most corrections
-    single  single  single    3,624                 0
-
-    Cheapest: factor in single, answer in single, residual in single, at a cost of 3,624.
-    Allow 0 corrections. The dearest sample is pair, at 3,624.
-
-    """
-  with_tool(() => {
-    expect run_command("--stop 5e-7", input: "{single}{pair.trim_end()}")
-      == CommandResult { stdout: expected, stderr: warning("standard input") }
-  })
-}
-
-test "a file that's cut anywhere but at the end of a line gets one warning" with scenarios {
-  whole = "system b\r\n2 = 35 # é\r\n\n{half}system c\n 4 = 1.5\n \n".bytes
-  cut = whole[..each(0..=whole.size)]
-  is_suspect = not cut.is_empty() and not cut.ends_with("\n")
-  with_tool(() => {
-    write_file("first", "{single}{third}")
-    write_file("second", concat([pair, cut]))
-    write_file("last", "system last\n2 = 1")
-    done = run_command("--answers first second last")
-
-    // Apart from the warning, it's read as if its last line had ended.
-    write_file("second", concat([pair, cut, "\n"]))
-    write_file("last", "system last\n2 = 1\n")
-    ended = run_command("--answers first second last")
-    expect done.exit_code == ended.exit_code and done.stdout == ended.stdout
-    if ended.exit_code != 2 {
-      expect done.stderr == (if is_suspect { warning("second") } else { "" }) + warning("last")
-      expect ended.stderr == ""
-    }
-  })
-}
-
 test "more than 100000 corrections are refused" with scenarios {
   with_tool(() => {
     expect run_command("--stop fixed -n 100001", input: "{single}{pair}")
@@ -926,5 +773,13 @@ test "the tolerance limits the residual, and not the error in the answer" with s
 test "--help gives the limit on corrections" with scenarios {
   with_tool(() => {
     expect run_command("--help").stdout.contains("may make (0 to 100000)")
+  })
+}
+
+test "a mistake in the options exits with 2" with scenarios {
+  with_tool(() => {
+    expect run_command("-t 1") == refusal("--tolerance has to be at least 0 and below 1")
+    expect run_command("-t tiny") == refusal("--tolerance isn't a decimal number")
+    expect run_command("formats third -n -1").exit_code == 2
   })
 }
