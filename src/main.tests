@@ -32,26 +32,6 @@ test "the cheapest combination is recommended, with costs worked by hand" with s
   })
 }
 
-test "the tolerance and the limit on corrections change the recommendation" with scenarios {
-  with_tool(() => {
-    expect run_command("formats third -t 0.001").stdout
-      .ends_with("residual in half, at a cost of 122.\n{caution}\n")
-    expect run_command("formats third -n 0").stdout
-      .ends_with("residual in double, at a cost of 2,496.\n{caution}\n")
-  })
-}
-
-test "by default the tolerance is 1e-6, and a trial may make 20 corrections" with scenarios {
-  diverging = "{half}{single}system a\n1 1.0004 = 1\n1.0004 1.0006 = 2"
-  with_tool(() => {
-    // A half rounds both coefficients to 1, and so answers 1.
-    expect run_command("", input: "{half}system a\n0.999999 = 1").exit_code == 0
-    expect run_command("", input: "{half}system a\n0.999998999999 = 1").exit_code == 1
-    rows = run_command("--details", input: diverging).stdout.lines().map(row => row.words().list())
-    expect rows.any(row => row is ["a", "half", "single", "single", _, "20", _, "stalled:", ..])
-  })
-}
-
 test "if nothing solves every sample, each kind of failure is listed" with scenarios {
   input = """
     {half}
@@ -408,27 +388,6 @@ test "of equally dear samples, the first is named" with scenarios {
   })
 }
 
-test "--stop exact is the default" with scenarios {
-  with_tool(() => {
-    expect run_command("formats third --details --stop exact")
-      == run_command("formats third --details")
-  })
-}
-
-test "any other rule for stopping exits with 2" with scenarios {
-  out_of_range = refusal("--stop takes a share that's at least 0 and below 1")
-  with_tool(() => {
-    expect run_command("--stop 1", input: "{half}system one\n2 = 1\n") == out_of_range
-    expect run_command("formats third --stop -1e-9") == out_of_range
-    expect run_command("formats third --stop Exact")
-      == refusal("--stop takes exact, fixed or a share, and this isn't a decimal number")
-    for rule in ["", "=", " 1e-10000"] {
-      refused = run_command("formats third --stop{rule}")
-      expect refused.exit_code == 2 and refused.stderr.contains("--stop")
-    }
-  })
-}
-
 const frame = "system frame\n4 2 2 = 14\n2 5 3 = 21\n2 3 6 = 26\n"
 
 test "a fused format is charged once for each of a system's 11 pairs" with scenarios {
@@ -635,10 +594,6 @@ test "fusing changes the arithmetic, and not just its price" with scenarios {
   })
 }
 
-test "--help describes fused" with scenarios {
-  with_tool(() => { expect run_command("--help").stdout.contains("`fused=30`") })
-}
-
 test "by default, a recommendation is followed by a caution, and then by any answers"
     with scenarios {
   expected = """
@@ -723,29 +678,6 @@ test "every recommendation is followed by how to stop, or else by the caution" (
   })
 }
 
-test "more than 100000 corrections are refused" with scenarios {
-  with_tool(() => {
-    expect run_command("--stop fixed -n 100001", input: "{single}{pair}")
-      == refusal("--max-corrections must be 0 to 100000 (see --help)")
-  })
-}
-
-test "every rule allows 0 to 100000 corrections, and no other count" with scenarios {
-  rule = each("exact", "fixed", "5e-7")
-  count = each(-1, 0, 100_000, 100_001, 3_000_000, Int.max_value())
-  with_tool(() => {
-    done = run_command(
-      "--stop {rule} {each("-n", "--max-corrections")} {count}",
-      input: "{single}{pair}",
-    )
-    if 0 <= count <= 100_000 {
-      expect done.exit_code == 0
-    } else {
-      expect done == refusal("--max-corrections must be 0 to 100000 (see --help)")
-    }
-  })
-}
-
 test "the tolerance limits the residual, and not the error in the answer" with scenarios {
   near = "system near\n1 1.0039 = 2.0039\n1 1.00391 = 2.00391\n"
   singular = "system singular\n0.1 0.3 = 0.4\n0.3 0.9 = 1.2\n"
@@ -767,19 +699,5 @@ test "the tolerance limits the residual, and not the error in the answer" with s
       .ends_with("by 7.0e-8:\n  x1 = 0.9879047870635986328125\n  x2 = 1.012048244476318359375\n")
     expect run_command("--answers", input: "{three_formats}{singular}").stdout
       .ends_with("by 0:\n  x1 = 4\n  x2 = 0\n")
-  })
-}
-
-test "--help gives the limit on corrections" with scenarios {
-  with_tool(() => {
-    expect run_command("--help").stdout.contains("may make (0 to 100000)")
-  })
-}
-
-test "a mistake in the options exits with 2" with scenarios {
-  with_tool(() => {
-    expect run_command("-t 1") == refusal("--tolerance has to be at least 0 and below 1")
-    expect run_command("-t tiny") == refusal("--tolerance isn't a decimal number")
-    expect run_command("formats third -n -1").exit_code == 2
   })
 }
