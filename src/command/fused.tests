@@ -1,6 +1,6 @@
-// These tests run the real main on a simulated machine.
+// Formats that have a fused multiply-add.
 import server/scenarios { CommandResult, run_command }
-import ./command/setup { caution, fused, half, large, refusal, single, with_tool }
+import ./setup { caution, fused, half, large, refusal, single, with_tool }
 
 const frame = "system frame\n4 2 2 = 14\n2 5 3 = 21\n2 3 6 = 26\n"
 
@@ -31,6 +31,7 @@ test "a fused format is charged once for each of a system's 11 pairs" with scena
 }
 
 test "a fused instruction is used even if it's dearer than a multiply and an add" with scenarios {
+  // The dear format is a half whose first setting is `fused`.
   input = """
     {half}{half.replace("half", "dear fused=60")}
     {frame}
@@ -76,6 +77,46 @@ test "a fused instruction is used even if it's dearer than a multiply and an add
     """
   with_tool(() => {
     expect run_command("--details", input: input) == CommandResult { stdout: expected }
+  })
+}
+
+test "a correction is still added at the price of an add" with scenarios {
+  input = """
+    {fused(half, 30)}{fused(single, 170)}
+    system thirds
+      2 1 = 1
+      1 2 = 1
+
+    """
+  expected = """
+    sample  factor  answer  residual   cost  corrections  misses by  outcome
+    thirds  half    half    half      1,760            3     2.5e-4  stalled: the answer repeats
+    thirds  half    half    single    2,564            2     2.5e-4  stalled: the answer repeats
+    thirds  half    single  single    1,664            1     6.0e-8  solved
+    thirds  single  single  single    2,210            0     3.0e-8  solved
+
+    Tried 4 combinations on 1 sample, from 2 factorizations.
+
+    These solve every sample:
+    factor  answer  residual   cost  most corrections
+    half    single  single    1,664                 1
+    single  single  single    2,210                 0
+
+    These fail on at least one sample:
+    factor  answer  residual  solved  failures
+    half    half    half         0/1  stalls on thirds
+    half    half    single       0/1  stalls on thirds
+
+    Cheapest: factor in half, answer in single, residual in single, at a cost of 1,664.
+    {caution}
+
+    thirds misses by 6.0e-8:
+      x1 = 0.33333337306976318359375
+      x2 = 0.333333313465118408203125
+
+    """
+  with_tool(() => {
+    expect run_command("--details --answers", input: input) == CommandResult { stdout: expected }
   })
 }
 
@@ -147,43 +188,12 @@ test "with a share, the residual is fused and the limit is still a multiply" wit
   })
 }
 
-test "a correction is still added at the price of an add" with scenarios {
-  input = """
-    {fused(half, 30)}{fused(single, 170)}
-    system thirds
-      2 1 = 1
-      1 2 = 1
-
-    """
-  expected = """
-    sample  factor  answer  residual   cost  corrections  misses by  outcome
-    thirds  half    half    half      1,760            3     2.5e-4  stalled: the answer repeats
-    thirds  half    half    single    2,564            2     2.5e-4  stalled: the answer repeats
-    thirds  half    single  single    1,664            1     6.0e-8  solved
-    thirds  single  single  single    2,210            0     3.0e-8  solved
-
-    Tried 4 combinations on 1 sample, from 2 factorizations.
-
-    These solve every sample:
-    factor  answer  residual   cost  most corrections
-    half    single  single    1,664                 1
-    single  single  single    2,210                 0
-
-    These fail on at least one sample:
-    factor  answer  residual  solved  failures
-    half    half    half         0/1  stalls on thirds
-    half    half    single       0/1  stalls on thirds
-
-    Cheapest: factor in half, answer in single, residual in single, at a cost of 1,664.
-    {caution}
-
-    thirds misses by 6.0e-8:
-      x1 = 0.33333337306976318359375
-      x2 = 0.333333313465118408203125
-
-    """
+test "fusing changes the arithmetic, and not just its price" with scenarios {
   with_tool(() => {
-    expect run_command("--details --answers", input: input) == CommandResult { stdout: expected }
+    expect run_command("--stop 0 --details", input: "{half}{large}").stdout
+      .contains("0  overflow in the residual\n")
+    expect run_command("--stop 0 --details", input: "{fused(half, 50)}{large}").stdout
+      .contains("0  solved\n")
   })
 }
 
@@ -196,14 +206,5 @@ test "a mistake in a fused format exits with 2" with scenarios {
   input = "{half.replace("multiply=26", prices)}{frame}"
   with_tool(() => {
     expect run_command("", input: input) == refusal("standard input, line 1: {message}")
-  })
-}
-
-test "fusing changes the arithmetic, and not just its price" with scenarios {
-  with_tool(() => {
-    expect run_command("--stop 0 --details", input: "{half}{large}").stdout
-      .contains("0  overflow in the residual\n")
-    expect run_command("--stop 0 --details", input: "{fused(half, 50)}{large}").stdout
-      .contains("0  solved\n")
   })
 }
