@@ -1,6 +1,6 @@
 // How the command reads its files, or standard input. study.tests has the mistakes within a file.
 import server/scenarios { CommandResult, run_command, write_file }
-import ./setup { half, pair, refusal, single, springs, third, three_formats, with_tool }
+import ./setup { caution, half, pair, refusal, single, springs, third, three_formats, with_tool }
 
 test "the samples in every file are tried" with scenarios {
   count = each(2, 9)
@@ -9,6 +9,48 @@ test "the samples in every file are tried" with scenarios {
     for name in names { write_file(name, "system {name}\n3 = 1") }
     expect run_command("formats {names.join(" ")}").stdout
       .starts_with("Tried 4 combinations on {count} samples,")
+  })
+}
+
+test "an exported file may have a byte-order mark, CR LF and tabs, and come before the formats"
+    with scenarios {
+  samples = "\u{feff}# Exported samples\r\nsystem pair # two nodes\r\n\t4 +1.0 = 1\r\n\r\n 1 .3E1 = 20e-1\r\n"
+  expected = """
+    Tried 4 combinations on 1 sample, from 2 factorizations.
+
+    These solve every sample:
+    factor  answer  residual   cost  most corrections
+    single  single  single    2,450                 0
+
+    These fail on at least one sample:
+    factor  answer  residual  solved  failures
+    half    single  single       0/1  stalls on pair
+    half    half    single       0/1  stalls on pair
+    half    half    half         0/1  stalls on pair
+
+    Cheapest: factor in single, answer in single, residual in single, at a cost of 2,450.
+    {caution}
+
+    pair misses by 1.5e-8:
+      x1 = 0.0909090936183929443359375
+      x2 = 0.63636362552642822265625
+
+    """
+  with_tool(() => {
+    write_file("samples.txt", samples)
+    write_file("device.txt", "{single}{half}")
+    expect run_command("-n 0 --answers samples.txt device.txt")
+      == CommandResult { stdout: expected }
+  })
+}
+
+test "a system can't run on from one file to the next" with scenarios {
+  with_tool(() => {
+    write_file("device.txt", half)
+    write_file("a.txt", "system pair\n4 1 = 1\n")
+    write_file("b.txt", "1 3 = 2\n")
+    expect run_command("device.txt a.txt b.txt")
+      == refusal("a.txt, line 2: pair has 1 equation, so this needs 1 coefficient, and not 2")
   })
 }
 
@@ -29,6 +71,15 @@ test "a file whose lines end with CR isn't taken for one long comment" with scen
     write_file("huge", "# Too large for a half.\rsystem huge\r1e9 = 1\r")
     expect run_command("formats third huge")
       == refusal("huge, line 1: a line has to end with LF or CR LF")
+  })
+}
+
+test "a comment can't hide a system behind a CR, even if the other lines end with LF"
+    with scenarios {
+  input = "{half}system one\n2 = 1\n# Too large for a half.\rsystem huge\r1e9 = 1\n"
+  with_tool(() => {
+    expect run_command("", input: input)
+      == refusal("standard input, line 4: a line has to end with LF or CR LF")
   })
 }
 

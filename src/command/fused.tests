@@ -1,6 +1,6 @@
 // Formats that have a fused multiply-add.
 import server/scenarios { CommandResult, run_command }
-import ./setup { caution, fused, half, large, refusal, single, with_tool }
+import ./setup { caution, fused, half, large, refusal, single, third, with_tool }
 
 const frame = "system frame\n4 2 2 = 14\n2 5 3 = 21\n2 3 6 = 26\n"
 
@@ -194,6 +194,28 @@ test "fusing changes the arithmetic, and not just its price" with scenarios {
       .contains("0  overflow in the residual\n")
     expect run_command("--stop 0 --details", input: "{fused(half, 50)}{large}").stdout
       .contains("0  solved\n")
+  })
+}
+
+test "a fused residual can show a miss that keeps the device from stopping" with scenarios {
+  input = "{fused(half, 30)}{large}{third}"
+  expected = """
+    sample  factor  answer  residual  cost  corrections  misses by  outcome
+    large   half    half    half       594            0          0  solved
+    third   half    half    half       346            1     2.5e-4  stalled: the answer repeats
+
+    Tried 1 combination on 2 samples, from 2 factorizations.
+
+    These fail on at least one sample:
+    factor  answer  residual  solved  failures
+    half    half    half         1/2  stalls on third
+
+    No combination solves every sample.
+
+    """
+  with_tool(() => {
+    expect run_command("--stop 1e-9 -t 1e-3 -n 4 --details", input: input)
+      == CommandResult { exit_code: 1, stdout: expected }
   })
 }
 

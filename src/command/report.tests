@@ -1,7 +1,7 @@
 // What the report says: its summary, its advice on stopping, --details and --answers.
 import server/scenarios { CommandResult, run_command, start_command, write_file }
 import ./setup {
-  bfloat, caution, double, half, pair, single, springs, third, three_formats, with_tool,
+  bfloat, caution, double, half, large, pair, single, springs, third, three_formats, with_tool,
 }
 
 // In doubles, the answer takes four converts and a division: 4 * 24 + 2,400. From a half's factors,
@@ -28,6 +28,45 @@ test "the cheapest combination is recommended, with costs worked by hand" with s
   with_tool(() => {
     expect run_command("formats third") == CommandResult { stdout: expected }
     expect run_command("", input: "{third}{half}{double}") == CommandResult { stdout: expected }
+  })
+}
+
+test "a tie goes to the fewest bits and then to the first, which heads the table" with scenarios {
+  input = """
+    format wide exponent=8 fraction=10 add=1 multiply=1 divide=1 convert=1
+    format first exponent=5 fraction=10 add=1 multiply=1 divide=1 convert=1
+    format later exponent=4 fraction=11 add=1 multiply=1 divide=1 convert=1
+    system one
+      2 = 1
+
+    """
+  expected = """
+    Tried 15 combinations on 1 sample, from 3 factorizations.
+
+    These solve every sample:
+    factor  answer  residual  cost  most corrections
+    first   first   first        5                 0
+    wide    wide    wide         5                 0
+    wide    wide    first        5                 0
+    wide    wide    later        5                 0
+    wide    first   wide         5                 0
+    wide    first   first        5                 0
+    wide    first   later        5                 0
+    wide    later   later        5                 0
+    first   wide    wide         5                 0
+    first   wide    first        5                 0
+    first   wide    later        5                 0
+    first   first   wide         5                 0
+    first   first   later        5                 0
+    first   later   later        5                 0
+    later   later   later        5                 0
+
+    Cheapest: factor in first, answer in first, residual in first, at a cost of 5.
+    {caution}
+
+    """
+  with_tool(() => {
+    expect run_command("-t 0", input: input) == CommandResult { stdout: expected }
   })
 }
 
@@ -171,6 +210,75 @@ test "--details lists each trial's outcome and exact residual" with scenarios {
     broken =
       run_command("--details", input: "{half}{single}system a\n1e9 = 1\nsystem b\n0 = 1").stdout
     expect broken.contains("-  overflow in the input\n") and broken.contains("-  zero pivot\n")
+  })
+}
+
+// Each of these ends differently in halves.
+const troubles = """
+  {half}
+  system flat
+    1 2 = 1
+    2 4 = 1
+  system grows
+    1 40000 = 1
+    1 -40000 = 1
+  system uneven
+    1 0 = 0.001
+    0 0.00001 = 0.001
+  system far
+    0.5 = 60000
+  {large}{third}
+
+  """
+
+test "--details says at which step each trial broke down" with scenarios {
+  expected = """
+    sample  factor  answer  residual  cost  corrections  misses by  outcome
+    flat    half    half    half       172            0          -  zero pivot
+    grows   half    half    half       172            0          -  overflow in the factorization
+    uneven  half    half    half       344            0          -  overflow in the substitution
+    far     half    half    half       122            0          -  overflow in the answer
+    large   half    half    half       500            0          0  solved
+    third   half    half    half       302            1     2.5e-4  stalled: the answer repeats
+
+    Tried 1 combination on 6 samples, from 6 factorizations.
+
+    These fail on at least one sample:
+    factor  answer  residual  solved  failures
+    half    half    half         1/6  has a zero pivot on flat; overflows on grows and 2 more; stalls on third
+
+    No combination solves every sample.
+
+    """
+  with_tool(() => {
+    expect run_command("--details", input: troubles)
+      == CommandResult { exit_code: 1, stdout: expected }
+  })
+}
+
+test "--details says so with fixed too, where a passing answer's residual is worked out"
+    with scenarios {
+  expected = """
+    sample  factor  answer  residual  cost  corrections  misses by  outcome
+    flat    half    half    half       172            0          -  zero pivot
+    grows   half    half    half       172            0          -  overflow in the factorization
+    uneven  half    half    half       344            0          -  overflow in the substitution
+    far     half    half    half       122            0          -  overflow in the answer
+    large   half    half    half       526            0          0  overflow in the residual
+    third   half    half    half       482            2     2.5e-4  stalled: out of corrections
+
+    Tried 1 combination on 6 samples, from 6 factorizations.
+
+    These fail on at least one sample:
+    factor  answer  residual  solved  failures
+    half    half    half         0/6  has a zero pivot on flat; overflows on grows and 3 more; stalls on third
+
+    No combination solves every sample.
+
+    """
+  with_tool(() => {
+    expect run_command("--stop fixed -n 2 --details", input: troubles)
+      == CommandResult { exit_code: 1, stdout: expected }
   })
 }
 

@@ -87,6 +87,46 @@ test "a share can stop the device too soon, or fail to stop it at a passing answ
   })
 }
 
+test "a share of 0 stops at an exact answer, even if the constants are all zeros" with scenarios {
+  input = """
+    {half}
+    system rest
+      2 1 = 0
+      1 3 = 0
+    system exact
+      0 4 = -1
+      2 0 = 3
+
+    """
+  expected = """
+    sample  factor  answer  residual  cost  corrections  misses by  outcome
+    rest    half    half    half       734            0          0  solved
+    exact   half    half    half       734            0          0  solved
+
+    Tried 1 combination on 2 samples, from 2 factorizations.
+
+    These solve every sample:
+    factor  answer  residual   cost  most corrections
+    half    half    half      1,468                 0
+
+    Cheapest: factor in half, answer in half, residual in half, at a cost of 1,468.
+    Allow 0 corrections. The dearest sample is rest, at 734.
+
+    rest misses by 0:
+      x1 = 0
+      x2 = 0
+
+    exact misses by 0:
+      x1 = 1.5
+      x2 = -0.25
+
+    """
+  with_tool(() => {
+    expect run_command("--stop 0 -t 0 --details --answers", input: input)
+      == CommandResult { stdout: expected }
+  })
+}
+
 test "with fixed, each combination makes its own count of corrections on every sample"
     with scenarios {
   input = """
