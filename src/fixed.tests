@@ -1,14 +1,10 @@
-import ./fixtures { double, floats_of, half, number_of, system_of }
-import ./unit { Candidate, Prices }
-
-const all_halves = Mix { factor: 0, answer: 0, residual: 0 }
-const half_with_doubles = Mix { factor: 0, answer: 1, residual: 1 }
+import ./fixtures {
+  all_halves, flat_prices, floats_of, half_with_doubles, number_of, prepare_each, system_of,
+}
 
 fn trials_of(rows: [Str], mix: Mix, tolerance: Str, max_corrections: Size) -> List<Trial> {
   samples = rows.map(each_one => system_of(each_one))
-  prices = Prices { add: 1, multiply: 1, divide: 1, convert: 0 }
-  candidates = [half, double].map(format => Candidate { name: "any", format, prices })
-  prepared = samples.map(sample => candidates.map(candidate => device.prepare(sample, candidate)))
+  prepared = samples.map(sample => prepare_each(sample, _ => flat_prices(1)))
   run(samples, prepared, mix, Goal {
     tolerance: number_of(tolerance),
     max_corrections,

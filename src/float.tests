@@ -1,8 +1,5 @@
 import random
-
-const half = Format { exponent_bits: 5, fraction_bits: 10 }
-const single = Format { exponent_bits: 8, fraction_bits: 23 }
-const double = Format { exponent_bits: 11, fraction_bits: 52 }
+import ./fixtures { double, half, single }
 
 type Operation = add | subtract | multiply | divide
 

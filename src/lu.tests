@@ -1,10 +1,8 @@
-import ./fixtures { double, floats_of, half }
-import ./unit { Candidate, Price, Prices }
+import ./fixtures { candidate_of, counting, double, floats_of, half }
+import ./unit { Price, Prices }
 
-// With these prices, each pair of a cost's digits counts one kind of operation.
 fn unit_of(format: Format, fused: Price? = none) -> Unit {
-  prices = Prices { add: 1, multiply: 1_00, divide: 1_00_00, convert: 1_00_00_00, fused }
-  Unit.new(Candidate { name: "any", format, prices })
+  Unit.new(candidate_of(format, Prices { ..counting, fused }))
 }
 
 fn matrix_of(rows: Str) -> Matrix { rows.split(';').map(row => floats_of(row)) }
