@@ -16,6 +16,7 @@ from collections import Counter, namedtuple
 from fractions import Fraction
 
 Format = namedtuple("Format", "name exponent fraction add multiply divide convert fused", defaults=[None])
+Study = namedtuple("Study", "formats systems tolerance max_corrections stop")
 TWO = Fraction(2)
 CAUTION = "This assumes a free, exact test for stopping. Before you build it, try --stop fixed or a share."
 
@@ -161,15 +162,28 @@ class Trial:
         return "solved" if self.miss() <= tolerance else "stopped too soon"
 
 
-def try_mix(systems, mix, tolerance, limit, stop):
+def try_mix(systems, mix, tolerance, max_corrections, stop):
     """Returns each system's trial. With a fixed count, it starts afresh for each count."""
-    for allowed in range(limit + 1) if stop == "fixed" else [limit]:
+    for allowed in range(max_corrections + 1) if stop == "fixed" else [max_corrections]:
         trials = (Trial(*system, mix, tolerance, allowed, stop) for system in systems)
-        if allowed == limit:
+        if allowed == max_corrections:
             return list(trials)
         solved = list(itertools.takewhile(lambda trial: trial.outcome == "solved", trials))
         if len(solved) == len(systems):
             return solved
+
+
+def try_study(study):
+    """Returns each allowed mix's trials, in the order of the input."""
+    systems = [
+        ([[Fraction(a) for a in row[:-1]] for row in rows], [Fraction(row[-1]) for row in rows])
+        for rows in study.systems
+    ]
+    return {
+        mix: try_mix(systems, mix, Fraction(study.tolerance), study.max_corrections, study.stop)
+        for mix in itertools.product(study.formats, repeat=3)
+        if mix[0].fraction <= mix[1].fraction <= mix[2].fraction
+    }
 
 
 def rounded_up(ratio):
@@ -198,16 +212,30 @@ def failures(trials):
     )
 
 
-def summary(trials, stop):
-    """Returns the lines below the summary's heading, as cells, and the mix to recommend."""
+def total_cost(trials):
+    return sum(trial.cost for trial in trials)
+
+
+def passing_mixes(trials):
+    """Returns the mixes that solve every sample, with the cheapest first."""
+    passing = (mix for mix in trials if all(trial.outcome == "solved" for trial in trials[mix]))
+    return sorted(passing, key=lambda mix: total_cost(trials[mix]))
+
+
+def recommend(trials):
+    bits = lambda mix: sum(f.exponent + f.fraction for f in mix)
+    return min(passing_mixes(trials), key=lambda mix: (total_cost(trials[mix]), bits(mix)), default=None)
+
+
+def summary(trials, best, stop):
+    """Returns the lines below the summary's heading, as cells."""
     names = lambda mix: [f.name for f in mix]
-    total = lambda mix: sum(trial.cost for trial in trials[mix])
+    total = lambda mix: total_cost(trials[mix])
     solved = lambda mix: sum(trial.outcome == "solved" for trial in trials[mix])
-    passing = sorted((mix for mix in trials if solved(mix) == len(trials[mix])), key=total)
+    passing = passing_mixes(trials)
     failing = [mix for mix in trials if mix not in passing]
-    lines, best, verdict = [], None, "No combination solves every sample."
+    lines, verdict = [], "No combination solves every sample."
     if passing:
-        best = min(passing, key=lambda mix: (total(mix), sum(f.exponent + f.fraction for f in mix)))
         sentence = "Cheapest: factor in {}, answer in {}, residual in {}, at a cost of {:,}."
         verdict = sentence.format(*names(best), total(best))
         lines += [[""], ["These solve every sample:"]]
@@ -228,7 +256,7 @@ def summary(trials, stop):
         most = count(max(trial.corrections for trial in trials[best]), "correction")
         dearest = f"The dearest sample is s{costs.index(max(costs))}, at {max(costs):,}."
         lines.append([f"{'Always make' if stop == 'fixed' else 'Allow'} {most}. {dearest}"])
-    return lines, best
+    return lines
 
 
 def draw_system(rng):
@@ -246,7 +274,7 @@ def draw_system(rng):
     return rows
 
 
-def check_study(rng, outcomes, stop, may_fuse):
+def draw_formats(rng, may_fuse):
     widths = [(8, 7), (5, 10), (8, 23), (11, 52), (4, 3), (rng.randint(2, 11), rng.randint(1, 52))]
     choose, highest = rng.sample, None
     if rng.random() < 0.25:  # Repeated widths and few prices make ties.
@@ -258,78 +286,128 @@ def check_study(rng, outcomes, stop, may_fuse):
     if may_fuse:  # The instruction may be missing, free, or dearer than a multiply and an add.
         prices = lambda f: [None, 0, rng.randint(0, f.multiply + f.add), f.multiply + f.add + 1]
         formats = [f._replace(fused=rng.choice(prices(f))) for f in formats]
+    return formats
+
+
+def draw_study(rng, stop, may_fuse):
+    formats = draw_formats(rng, may_fuse)
     systems = [draw_system(rng) for _ in range(rng.randint(1, 3))]
-    tolerance, limit = rng.choice(["0", "0.1", "1e-3", "1e-6", "1e-12"]), rng.choice([0, 2, 12])
+    tolerance = rng.choice(["0", "0.1", "1e-3", "1e-6", "1e-12"])
+    return Study(formats, systems, tolerance, rng.choice([0, 2, 12]), stop)
+
+
+def input_text(study):
     settings = lambda f: (f"{key}={n}" for key, n in zip(f._fields[1:], f[1:]) if n is not None)
-    text = "".join(f"format {f.name} {' '.join(settings(f))}\n" for f in formats)
-    for s, rows in enumerate(systems):
+    text = "".join(f"format {f.name} {' '.join(settings(f))}\n" for f in study.formats)
+    for s, rows in enumerate(study.systems):
         text += f"system s{s}\n" + "".join(f"{' '.join(row[:-1])} = {row[-1]}\n" for row in rows)
-    command = [os.environ["PROGRAM"], "--details", "--answers", "-t", tolerance, "-n", str(limit)]
-    command += ["--stop", stop] if stop != "exact" else []
-    done = subprocess.run(command, input=text, capture_output=True, text=True)
-    lines = done.stdout.splitlines()
+    return text
 
-    def expect(got, wanted):
-        assert got == wanted, f"got {got}, wanted {wanted}, from {command} on\n{text}{done.stderr}"
 
-    exact = [
-        ([[Fraction(a) for a in row[:-1]] for row in rows], [Fraction(row[-1]) for row in rows])
-        for rows in systems
-    ]
-    trials = {
-        mix: try_mix(exact, mix, Fraction(tolerance), limit, stop)
-        for mix in itertools.product(formats, repeat=3)
-        if mix[0].fraction <= mix[1].fraction <= mix[2].fraction
-    }
-    rest = iter(lines[1:])
-    for s in range(len(systems)):
+def run_program(study):
+    command = [os.environ["PROGRAM"], "--details", "--answers"]
+    command += ["-t", study.tolerance, "-n", str(study.max_corrections)]
+    command += ["--stop", study.stop] if study.stop != "exact" else []
+    return subprocess.run(command, input=input_text(study), capture_output=True, text=True)
+
+
+def expect(got, wanted):
+    assert got == wanted, f"got {got}, wanted {wanted}"
+
+
+# Each of the next three takes its part of the report from `lines`, an iterator.
+def compare_details(lines, study, trials):
+    next(lines)  # This names the columns.
+    for s in range(len(study.systems)):
         for mix in trials:
             trial = trials[mix][s]
-            outcomes[f"too large: {trial.too_large}" if trial.too_large else trial.outcome] += 1
-            *names, cost, corrections, miss, outcome = next(rest).split(None, 7)
+            *names, cost, corrections, miss, outcome = next(lines).split(None, 7)
             expect(names, [f"s{s}"] + [f.name for f in mix])
             expect((outcome, int(corrections)), (trial.outcome, trial.corrections))
             expect(None if miss == "-" else Fraction(miss), trial.answer and rounded_up(trial.miss()))
             expect(cost, f"{trial.cost:,}")
-    expect(next(rest), "")
+    expect(next(lines), "")
 
+
+def compare_summary(lines, study, trials, best):
     factored = {
         (s, mix[0])
         for mix in trials
         for s, trial in enumerate(trials[mix])
         if trial.too_large != "narrow matrix"
     }
-    tried = f"{count(len(trials), 'combination')} on {count(len(systems), 'sample')}"
-    expect(next(rest), f"Tried {tried}, from {count(len(factored), 'factorization')}.")
-    wanted_lines, best = summary(trials, stop)
-    for cells in wanted_lines:
-        expect(re.split("  +", next(rest)), cells)
-    expect(done.returncode, 0 if best else 1)
-    if not best:
-        return expect(list(rest), [])
+    tried = f"{count(len(trials), 'combination')} on {count(len(study.systems), 'sample')}"
+    expect(next(lines), f"Tried {tried}, from {count(len(factored), 'factorization')}.")
+    for cells in summary(trials, best, study.stop):
+        expect(re.split("  +", next(lines)), cells)
 
-    outcomes["recommended"] += 1
-    if wanted_lines[3][3:4] == wanted_lines[4][3:4]:
-        outcomes["tied for cheapest"] += 1
-    for s, trial in enumerate(trials[best]):
-        expect(next(rest), "")
-        name, miss = next(rest).removesuffix(":").split(" misses by ")
+
+def compare_answers(lines, recommended_trials):
+    for s, trial in enumerate(recommended_trials):
+        expect(next(lines), "")
+        name, miss = next(lines).removesuffix(":").split(" misses by ")
         expect((name, Fraction(miss)), (f"s{s}", rounded_up(trial.miss())))
         for j, x in enumerate(trial.answer):
-            name, value = next(rest).split(" = ")
+            name, value = next(lines).split(" = ")
             expect((name, Fraction(value)), (f"  x{j + 1}", x))
-    expect(list(rest), [])
 
 
-def check_rule(stops, endings, may_fuse):
-    rng, outcomes = random.Random(1), Counter()
+def compare(done, study, trials):
+    lines, best = iter(done.stdout.splitlines()), recommend(trials)
+    compare_details(lines, study, trials)
+    compare_summary(lines, study, trials, best)
+    if best:
+        compare_answers(lines, trials[best])
+    expect(list(lines), [])
+    expect(done.returncode, 0 if best else 1)
+
+
+def endings(trials):
+    """Yields how each trial ended, and then whether there was a recommendation and a tie."""
+    for trial in itertools.chain(*trials.values()):
+        yield f"too large: {trial.too_large}" if trial.too_large else trial.outcome
+    totals = [total_cost(trials[mix]) for mix in passing_mixes(trials)]
+    if totals:
+        yield "recommended"
+        if totals.count(min(totals)) > 1:
+            yield "tied for cheapest"
+
+
+def check_rule(stops, wanted_endings, may_fuse):
+    rng, reached = random.Random(1), Counter()
     for i in range(int(os.environ.get("STUDIES", 250))):
-        check_study(rng, outcomes, stops[i % len(stops)], may_fuse)
-    print(dict(outcomes), flush=True)
-    assert len(outcomes) == endings, "the studies should reach every ending, a recommendation and a tie"
+        study = draw_study(rng, stops[i % len(stops)], may_fuse)
+        done, trials = run_program(study), try_study(study)
+        try:
+            compare(done, study, trials)
+        except Exception as error:
+            raise AssertionError(f"from {done.args} on\n{input_text(study)}{done.stderr}") from error
+        reached.update(endings(trials))
+    print(dict(reached), flush=True)
+    missing, extra = wanted_endings - set(reached), set(reached) - wanted_endings
+    assert not missing and not extra, f"{stops} never reached {missing}, or also reached {extra}"
 
+
+# A rule's studies have to reach all of its endings, or they'd leave some of its code untried.
+FIXED_ENDINGS = {
+    "solved",
+    "stalled: out of corrections",
+    "zero pivot",
+    "too large: narrow matrix",
+    "too large: wide matrix",
+    "too large: constants",
+    "overflow in the factorization",
+    "overflow in the substitution",
+    "overflow in the answer",
+    "overflow in the residual",
+    "recommended",
+    "tied for cheapest",
+}
+EXACT_ENDINGS = FIXED_ENDINGS | {"stalled: the answer repeats"}
+SHARE_ENDINGS = EXACT_ENDINGS | {"stopped too soon"}
 
 if __name__ == "__main__":
-    rules = [(["exact"], 13), (["fixed"], 12), (["0", "0.999", "0.05", "7e-4", "5e-7", "1e-13"], 14)]
+    shares = ["0", "0.999", "0.05", "7e-4", "5e-7", "1e-13"]
+    rules = [(["exact"], EXACT_ENDINGS), (["fixed"], FIXED_ENDINGS), (shares, SHARE_ENDINGS)]
     with multiprocessing.Pool(4) as pool:
         pool.starmap(check_rule, [(*rule, may_fuse) for rule in rules for may_fuse in (False, True)])
