@@ -121,6 +121,8 @@ pub type Device {
     @factor_format.factoring_cost == old @factor_format.factoring_cost and @rates() == old @rates()
   }
 
+  claim every method { @total() >= old @total() }
+
 // `prepared` has one system in each of the candidate formats.
 pub fn Device.new(prepared: [Prepared], mix: Mix) -> Device {
   claim result.factor_unit.is_for(prepared[mix.factor].candidate)
@@ -195,6 +197,9 @@ pub fn Device.limit(edit self, share: Tolerance) -> Float {
   claim @total() == old @total() + @rates().limit()
   claim @residual_format.constants is some(constants)
     and is_limit(result, old @residual_unit.format, share, constants)
+
+  claim before Format.round(_, _, _) { Format.round never failed }
+  claim if succeeds { Format.round never failed }
 
   constants = @residual_format.constants else panic("the first answer came from these")
   @residual_unit.multiply(@residual_unit.load(share), float.largest_size(constants)) catch _ {

@@ -6,6 +6,7 @@
 
 part proofs/counts
 
+import ./attempt { Attempt, BrokeDown, breaks_down_rightly }
 import ./device { Breakdown, Device, Mix, Prepared }
 import ./exact { System, Tolerance }
 import ./float { Float, Format }
@@ -13,83 +14,71 @@ import ./lu
 import ./trial { Goal, Outcome, Trial }
 import ./unit { Cost, Unit }
 
-// A trial that can be taken further. It has an answer unless it broke down before its first.
-type Attempt { simulated: Device, answer: List<Float>?, corrections: Size, breakdown: Breakdown? }
+// How far one sample has got. One that has broken down waits for the others.
+type Progress = running(Attempt) | broke_down(BrokeDown)
 
-fn Attempt.new(prepared: [Prepared], mix: Mix) -> Attempt {
-  claim result.corrections == 0 and Device.corrected never called
-  claim result.has_paid(prepared[mix.factor].factoring_cost)
-    and result.simulated.rates() == device.rates(prepared, mix)
-
-  // It breaks down at once at an overflow, and for just the reasons that any trial does.
+fn Progress.new(prepared: [Prepared], mix: Mix) -> Progress {
+  claim result.is_paid_up(prepared, mix)
+  claim result.corrections() == 0 and Device.corrected never called
   claim before Format.round(_, _, _) { Format.round never failed }
-  claim if Format.round failed _ { result.breakdown is some(:overflow(_)) }
-  claim if prepared[mix.factor].breakdown() is some(breakdown) { result.breakdown == breakdown }
-  claim if result.breakdown is some(breakdown) {
-    Format.round failed _
-      or prepared[mix.factor].breakdown() == breakdown
-      or breakdown == :overflow(:input) and prepared[mix.residual].has_overflowed()
-  }
+  claim breaks_down_rightly(
+    result.breakdown(),
+    prepared[mix.factor].breakdown(),
+    prepared[mix.residual].has_overflowed(),
+  )
 
-  var simulated = Device.new(prepared, mix)
-  answer = simulated.first_answer() catch breakdown {
-    return Attempt { simulated, answer: none, corrections: 0, breakdown }
-  }
-
-  Attempt { simulated, answer, corrections: 0, breakdown: none }
+  first = Attempt.new(prepared, mix) catch broken { return :broke_down(broken) }
+  :running(first)
 }
 
 // Makes one more correction, unless it has broken down.
-fn Attempt.corrected(take self) -> Attempt {
-  claim if old @breakdown is not none { identical(result, old self) and Format.round never called }
-  claim if result.breakdown is none {
+fn Progress.corrected(take self) -> Progress {
+  claim if old self is :broke_down(_) { identical(result, old self) and Format.round never called }
+  claim if result is :running(_) {
     Device.residual.calls.size == 1 and Device.corrected.calls.size == 1
   }
 
-  claim result.corrections == old @corrections + Int(result.breakdown is none)
-  claim result.simulated.total() >= old @simulated.total()
-  claim result.simulated.rates() == old @simulated.rates()
-  claim every factoring: Cost {
-    if (old self).has_paid(factoring) { result.has_paid(factoring) }
+  claim result.corrections() == old @corrections() + Int(result is :running(_))
+  claim result.cost() >= old @cost()
+  claim every prepared: [Prepared], mix: Mix {
+    if (old self).is_paid_up(prepared, mix) { result.is_paid_up(prepared, mix) }
   }
 
-  // It breaks down only at an overflow, and at once.
   claim before Format.round(_, _, _) { Format.round never failed }
-  claim if Format.round failed _ { result.breakdown is some(:overflow(_)) }
-  claim if old @breakdown is none and result.breakdown is some(breakdown) {
-    Format.round failed _
-      or breakdown == :overflow(:input) and old @simulated.has_overflowed_input()
+  claim if old self is :running(earlier) {
+    breaks_down_rightly(result.breakdown(), none, earlier.simulated.has_overflowed_input())
   }
 
-  if @breakdown is not none { return self }
-  answer = @answer else panic("it hasn't broken down")
-  var simulated = @simulated
-  next = simulated.corrected(answer, simulated.residual(answer)) catch breakdown {
-    return Attempt { ..self, simulated, breakdown }
+  match take self {
+    :broke_down(broken) => :broke_down(broken)
+    :running(earlier) => {
+      var current = earlier
+      _ = current.correct(current.residual()) catch broken { return :broke_down(broken) }
+      :running(current)
+    }
   }
-
-  Attempt { simulated, answer: next, corrections: @corrections + 1, breakdown: none }
 }
 
-// How the trial would end if the device stopped here.
-fn Attempt.outcome(self, system: System, tolerance: Tolerance) -> Outcome {
-  claim (result is :solved) == @is_solved(system, tolerance)
+fn Progress.passes(self, system: System, tolerance: Tolerance) -> Bool {
+  claim result == @is_solved(system, tolerance)
 
-  if @breakdown is some(breakdown) { return :broke_down(breakdown) }
-  answer = @answer else panic("it hasn't broken down")
-  if system.accepts(answer, tolerance) { :solved } else { :stalled(:out_of_corrections) }
+  self is :running(current) and system.accepts(current.answer, tolerance)
 }
 
-fn Attempt.judged(self, system: System, tolerance: Tolerance) -> Trial {
+// The trial, if the device stops here.
+fn Progress.judged(self, system: System, tolerance: Tolerance) -> Trial {
   claim (result.outcome is :solved) == @is_solved(system, tolerance)
   claim result.outcome is :solved | :stalled(:out_of_corrections) | :broke_down(_)
-  claim @breakdown == if result.outcome is :broke_down(breakdown) { some(breakdown) } else { none }
-  claim result.answer == @answer
-    and result.corrections == @corrections
-    and result.cost == @simulated.total()
+  claim result.breakdown() == @breakdown()
+  claim result.answer == @answer()
+    and result.corrections == @corrections()
+    and result.cost == @cost()
 
-  outcome = @outcome(system, tolerance)
-  Trial { outcome, answer: @answer, corrections: @corrections, cost: @simulated.cost() }
+  match self {
+    :broke_down(broken) => broken.trial
+    :running(current) if @passes(system, tolerance) => current.ended(:solved)
+    :running(current) => current.ended(:stalled(:out_of_corrections))
+  }
 }
 
 // Returns each sample's trial at the least count that solves them all, or else at the most that's
@@ -136,46 +125,46 @@ pub fn run(samples: [System], prepared: [List<Prepared>], mix: Mix, goal: Goal) 
   claim device.prepare never called and lu.factor never called
   claim never uses Format.round except [Unit.add, Unit.subtract_product, Unit.divide, Unit.convert]
 
-  var attempts = prepared.map(formats => Attempt.new(formats, mix)), count: Size = 0
-  while count < goal.max_corrections and not is_settled(attempts, samples, goal.tolerance) {
-    invariant count <= goal.max_corrections and attempts.size == samples.size
-    invariant every s, attempt in attempts { attempt.is_at(prepared[s], mix, count) }
+  var so_far = prepared.map(formats => Progress.new(formats, mix)), count: Size = 0
+  while count < goal.max_corrections and not is_settled(so_far, samples, goal.tolerance) {
+    invariant count <= goal.max_corrections and so_far.size == samples.size
+    invariant every s, progress in so_far { progress.is_at(prepared[s], mix, count) }
     invariant every fewer in 0..count {
       not solves_at(samples, prepared, mix, goal.tolerance, fewer)
     }
 
     prove not solves_at(samples, prepared, mix, goal.tolerance, count)
-    for s, edit attempt in attempts {
-      invariant attempts.size == samples.size
-        and every t, other in attempts { other.is_at(prepared[t], mix, count + Int(t < s)) }
+    for s, edit progress in so_far {
+      invariant so_far.size == samples.size
+        and every t, other in so_far { other.is_at(prepared[t], mix, count + Int(t < s)) }
 
-      attempt = attempt.corrected()
+      progress = progress.corrected()
     }
 
     count += 1
   }
 
-  prove every s in 0..attempts.size, more in count..=goal.max_corrections {
-    if attempt_at(prepared[s], mix, more) is some(later) { attempts[s].leads_to(later) }
+  prove every s in 0..so_far.size, more in count..=goal.max_corrections {
+    if progress_at(prepared[s], mix, more) is some(later) { so_far[s].leads_to(later) }
   } by {
     // Each later count is one more correction on the one before.
-    leads_on(attempts[s], prepared[s], mix, count, more)
+    leads_on(so_far[s], prepared[s], mix, count, more)
   }
 
-  List.filled_by(samples.size, s => attempts[s].judged(samples[s], goal.tolerance))
+  List.filled_by(samples.size, s => so_far[s].judged(samples[s], goal.tolerance))
 }
 
 // Whether more corrections are of no use, since every sample is solved or every one has broken
 // down.
-fn is_settled(attempts: [Attempt], samples: [System], tolerance: Tolerance) -> Bool {
-  require attempts.size == samples.size
+fn is_settled(so_far: [Progress], samples: [System], tolerance: Tolerance) -> Bool {
+  require so_far.size == samples.size
   claim result
-    == (every s, attempt in attempts { attempt.is_solved(samples[s], tolerance) }
-      or every attempt in attempts { attempt.breakdown is not none })
+    == (every s, progress in so_far { progress.is_solved(samples[s], tolerance) }
+      or every progress in so_far { progress is :broke_down(_) })
 
-  if attempts.all(attempt => attempt.breakdown is not none) { return true }
-  for s, attempt in attempts {
-    if attempt.outcome(samples[s], tolerance) is not :solved { return false }
+  if so_far.all(progress => progress is :broke_down(_)) { return true }
+  for s, progress in so_far {
+    if not progress.passes(samples[s], tolerance) { return false }
   }
 
   true
@@ -183,14 +172,39 @@ fn is_settled(attempts: [Attempt], samples: [System], tolerance: Tolerance) -> B
 
 // The rest is only for claims.
 
-spec fn Attempt.is_solved(self, system: System, tolerance: Tolerance) -> Bool {
-  @breakdown is none and @answer is some(x) and system.is_solved_by(x, tolerance)
+spec fn Progress.breakdown(self) -> Breakdown? {
+  if self is :broke_down(broken) { broken.trial.breakdown() } else { none }
 }
 
-// One sample's attempt, taken to this count with no regard to the others.
-spec fn attempt_at(prepared: [Prepared], mix: Mix, count: Int) -> Attempt? {
+spec fn Progress.answer(self) -> List<Float>? {
+  match self {
+    :running(current) => current.answer
+    :broke_down(broken) => broken.trial.answer
+  }
+}
+
+spec fn Progress.corrections(self) -> Int {
+  match self {
+    :running(current) => current.corrections
+    :broke_down(broken) => broken.trial.corrections
+  }
+}
+
+spec fn Progress.cost(self) -> Int {
+  match self {
+    :running(current) => current.simulated.total()
+    :broke_down(broken) => broken.trial.cost
+  }
+}
+
+spec fn Progress.is_solved(self, system: System, tolerance: Tolerance) -> Bool {
+  self is :running(current) and system.is_solved_by(current.answer, tolerance)
+}
+
+// One sample's trial, taken to this count with no regard to the others.
+spec fn progress_at(prepared: [Prepared], mix: Mix, count: Int) -> Progress? {
   if count <= 0 { return started(prepared, mix) }
-  if attempt_at(prepared, mix, count - 1) is some(earlier) { advanced(earlier) } else { none }
+  if progress_at(prepared, mix, count - 1) is some(earlier) { advanced(earlier) } else { none }
 }
 
 // The trial of a device that always makes `count` corrections.
@@ -201,19 +215,19 @@ pub spec fn trial_at(
   tolerance: Tolerance,
   count: Int,
 ) -> Trial? {
-  if attempt_at(prepared, mix, count) is some(attempt) {
-    ended(attempt, system, tolerance)
+  if progress_at(prepared, mix, count) is some(progress) {
+    ended(progress, system, tolerance)
   } else {
     none
   }
 }
 
 // To a proof, each of these is none if its call wouldn't return.
-fn started(prepared: [Prepared], mix: Mix) -> Attempt? { Attempt.new(prepared, mix) }
-fn advanced(attempt: Attempt) -> Attempt? { attempt.corrected() }
+fn started(prepared: [Prepared], mix: Mix) -> Progress? { Progress.new(prepared, mix) }
+fn advanced(progress: Progress) -> Progress? { progress.corrected() }
 
-fn ended(attempt: Attempt, system: System, tolerance: Tolerance) -> Trial? {
-  attempt.judged(system, tolerance)
+fn ended(progress: Progress, system: System, tolerance: Tolerance) -> Trial? {
+  progress.judged(system, tolerance)
 }
 
 // Whether a device that always makes `count` corrections solves every sample.

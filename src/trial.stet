@@ -1,5 +1,6 @@
 // One combination's attempt at one system: it corrects the answer until the stopping rule accepts
 // it, or until it's clear that it won't.
+import ./attempt { Attempt, breaks_down_rightly }
 import ./device { Breakdown, Device, Mix, Prepared }
 import ./exact { System, Tolerance }
 import ./float { Float, Format }
@@ -22,6 +23,10 @@ pub type Stall = repeated | out_of_corrections
 
 // `answer` is the last one that the device produced, and `corrections` is how many went into it.
 pub data Trial { outcome: Outcome, answer: List<Float>?, corrections: Size, cost: Cost }
+
+pub spec fn Trial.breakdown(self) -> Breakdown? {
+  if @outcome is :broke_down(breakdown) { breakdown } else { none }
+}
 
 // It's called solved only if its answer passes the exact check. If that passes, it fails only
 // because a real device wouldn't have stopped there.
@@ -96,19 +101,13 @@ pub fn run(system: System, prepared: [Prepared], mix: Mix, goal: Goal) -> Trial 
     last Device.residual(_, of) returned residual and of == from and residual == by
   }
 
-  // An overflow ends the trial at once, and is reported as one.
+  // An overflow ends the trial at once.
   claim before Format.round(_, _, _) { Format.round never failed }
-  claim if Format.round failed _ { result.outcome is :broke_down(:overflow(_)) }
-  claim if prepared[mix.factor].breakdown() is some(breakdown) {
-    result.outcome == :broke_down(breakdown)
-  }
-
-  // It breaks down for no other reason than those, or an input that's too large.
-  claim if result.outcome is :broke_down(breakdown) {
-    Format.round failed _
-      or prepared[mix.factor].breakdown() == breakdown
-      or breakdown == :overflow(:input) and prepared[mix.residual].has_overflowed()
-  }
+  claim breaks_down_rightly(
+    result.breakdown(),
+    prepared[mix.factor].breakdown(),
+    prepared[mix.residual].has_overflowed(),
+  )
 
   // All of its arithmetic goes through a unit, which charges for it, and it pays for the
   // factorization though it doesn't run one.
@@ -124,69 +123,77 @@ pub fn run(system: System, prepared: [Prepared], mix: Mix, goal: Goal) -> Trial 
   claim result.has_paid(prepared, mix, goal.stop)
   claim device.prepare never called and lu.factor never called
 
-  var simulated = Device.new(prepared, mix)
-  var answer = simulated.first_answer() catch breakdown {
-    return Trial {
-      outcome: :broke_down(breakdown),
-      answer: none,
-      corrections: 0,
-      cost: simulated.cost(),
-    }
+  match goal.stop {
+    :exact => refine_until_passing(system, prepared, mix, goal)
+    :share(share) => refine_to_share(system, prepared, mix, goal, share)
+    :fixed => panic("fixed.run takes all the samples together")
+  } catch broken {
+    broken.trial
+  }
+}
+
+// The exact check itself stops the device, which works out a residual only to correct by it.
+fn refine_until_passing(system: System, prepared: [Prepared], mix: Mix, goal: Goal) -> Trial {
+  var current = Attempt.new(prepared, mix), earlier = Answers()
+  while not system.accepts(current.answer, goal.tolerance) {
+    invariant current.is_paid_up(prepared, mix, 0)
+      and is_on_track(current, earlier, prepared, mix, goal)
+
+    if stall_of(current, earlier, goal) is some(stall) { return current.ended(:stalled(stall)) }
+    earlier.add(current.correct(current.residual()))
   }
 
-  limit: Float? = if goal.stop is :share(share) { simulated.limit(share) } else { none }
-  var corrections: Size = 0, outcome: Outcome = :solved, earlier = Set<List<Float>>()
-  spec rates = simulated.rates()
-  spec start_cost = simulated.total()
-  spec n = answer.size
-  loop {
-    invariant answer.size == n and simulated.rates() == rates
-    invariant simulated.has_residual_matrix == (mix.residual == mix.factor or corrections > 0)
-    invariant simulated.total()
-      == start_cost + corrections * rates.correction(n) + rates.residuals(n, corrections)
+  current.ended(:solved)
+}
 
-    // Without these, the proofs need a long search.
-    invariant corrections == Device.corrected.calls.size and corrections <= goal.max_corrections
-    invariant lu.Factors.solve.calls.size <= 1 + corrections and Format.round never failed
-    invariant every x in earlier {
+// The device tests each answer's residual, and the exact check judges only the one it stops at.
+fn refine_to_share(
+  system: System,
+  prepared: [Prepared],
+  mix: Mix,
+  goal: Goal,
+  share: Tolerance,
+) -> Trial {
+  var current = Attempt.new(prepared, mix), earlier = Answers()
+  limit = current.limit(share)
+  loop {
+    invariant current.is_paid_up(prepared, mix, current.simulated.rates().limit())
+      and is_on_track(current, earlier, prepared, mix, goal)
+
+    residual = current.residual()
+    if residual.all(x => x.is_within(limit)) { break }
+    if stall_of(current, earlier, goal) is some(stall) { return current.ended(:stalled(stall)) }
+    earlier.add(current.correct(residual))
+  }
+
+  passes = system.accepts(current.answer, goal.tolerance)
+  current.ended(if passes { :solved } else { :stopped_too_soon })
+}
+
+type Answers = Set<List<Float>>
+
+// Why the current answer shouldn't be corrected, though it was turned down.
+fn stall_of(current: Attempt, earlier: Answers, goal: Goal) -> Stall? {
+  if earlier.has(current.answer) { return :repeated }
+  if current.corrections == goal.max_corrections { :out_of_corrections } else { none }
+}
+
+// For both loops' proofs: nothing has overflowed, and the count and `earlier` match the calls.
+spec fn is_on_track(
+  current: Attempt,
+  earlier: Answers,
+  prepared: [Prepared],
+  mix: Mix,
+  goal: Goal,
+) -> Bool {
+  Format.round never failed
+    and max(mix.factor, mix.residual) < prepared.size
+    and prepared[mix.factor].breakdown() is none
+    and current.simulated.has_overflowed_input() == prepared[mix.residual].has_overflowed()
+    and current.corrections == Device.corrected.calls.size
+    and current.corrections <= goal.max_corrections
+    and lu.Factors.solve.calls.size <= 1 + current.corrections
+    and every x in earlier {
       any Device.corrected(_, from, _) returned _ { x == from }
     }
-
-    var tested: List<Float>? = none
-    if limit is some(largest) {
-      residual = simulated.residual(answer) catch breakdown {
-        outcome = :broke_down(breakdown)
-        break
-      }
-
-      if residual.all(x => x.is_within(largest)) {
-        if not system.accepts(answer, goal.tolerance) { outcome = :stopped_too_soon }
-        break
-      }
-
-      tested = residual
-    } else if system.accepts(answer, goal.tolerance) {
-      break
-    }
-
-    if earlier.has(answer) {
-      outcome = :stalled(:repeated)
-      break
-    }
-
-    if corrections == goal.max_corrections {
-      outcome = :stalled(:out_of_corrections)
-      break
-    }
-
-    next = simulated.corrected(answer, tested else simulated.residual(answer)) catch breakdown {
-      outcome = :broke_down(breakdown)
-      break
-    }
-
-    earlier.add(replace(edit answer, next))
-    corrections += 1
-  }
-
-  Trial { outcome, answer, corrections, cost: simulated.cost() }
 }
