@@ -4,7 +4,7 @@
 // A correction can spoil an answer that passed, so no sample's trial can find the count alone. They
 // all go forward together, a correction at a time, until they all pass at once.
 
-part proofs/counts
+part proofs/fixed
 
 import ./attempt { Attempt, BrokeDown, breaks_down_rightly }
 import ./device { Breakdown, Device, Mix, Prepared }
@@ -168,77 +168,4 @@ fn is_settled(so_far: [Progress], samples: [System], tolerance: Tolerance) -> Bo
   }
 
   true
-}
-
-// The rest is only for claims.
-
-spec fn Progress.breakdown(self) -> Breakdown? {
-  if self is :broke_down(broken) { broken.trial.breakdown() } else { none }
-}
-
-spec fn Progress.answer(self) -> List<Float>? {
-  match self {
-    :running(current) => current.answer
-    :broke_down(broken) => broken.trial.answer
-  }
-}
-
-spec fn Progress.corrections(self) -> Int {
-  match self {
-    :running(current) => current.corrections
-    :broke_down(broken) => broken.trial.corrections
-  }
-}
-
-spec fn Progress.cost(self) -> Int {
-  match self {
-    :running(current) => current.simulated.total()
-    :broke_down(broken) => broken.trial.cost
-  }
-}
-
-spec fn Progress.is_solved(self, system: System, tolerance: Tolerance) -> Bool {
-  self is :running(current) and system.is_solved_by(current.answer, tolerance)
-}
-
-// One sample's trial, taken to this count with no regard to the others.
-spec fn progress_at(prepared: [Prepared], mix: Mix, count: Int) -> Progress? {
-  if count <= 0 { return started(prepared, mix) }
-  if progress_at(prepared, mix, count - 1) is some(earlier) { advanced(earlier) } else { none }
-}
-
-// The trial of a device that always makes `count` corrections.
-pub spec fn trial_at(
-  system: System,
-  prepared: [Prepared],
-  mix: Mix,
-  tolerance: Tolerance,
-  count: Int,
-) -> Trial? {
-  if progress_at(prepared, mix, count) is some(progress) {
-    ended(progress, system, tolerance)
-  } else {
-    none
-  }
-}
-
-// To a proof, each of these is none if its call wouldn't return.
-fn started(prepared: [Prepared], mix: Mix) -> Progress? { Progress.new(prepared, mix) }
-fn advanced(progress: Progress) -> Progress? { progress.corrected() }
-
-fn ended(progress: Progress, system: System, tolerance: Tolerance) -> Trial? {
-  progress.judged(system, tolerance)
-}
-
-// Whether a device that always makes `count` corrections solves every sample.
-pub spec fn solves_at(
-  samples: [System],
-  prepared: [List<Prepared>],
-  mix: Mix,
-  tolerance: Tolerance,
-  count: Int,
-) -> Bool {
-  prepared.size == samples.size and every s, sample in samples {
-    trial_at(sample, prepared[s], mix, tolerance, count) is some(alone) and alone.outcome is :solved
-  }
 }
