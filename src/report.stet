@@ -2,9 +2,9 @@
 import unicode
 import ./device { Mix }
 import ./exact { System }
+import ./findings { Findings }
 import ./float { Float }
 import ./number
-import ./search { Findings }
 import ./study { Study }
 import ./trial { Outcome, Stop }
 
