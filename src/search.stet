@@ -25,8 +25,8 @@ pub fn run(samples: [System], candidates: [Candidate], goal: Goal) -> Findings {
 
   claim if goal.stop is :fixed {
     every m in 0..result.mixes.size {
-      has_one_count(result, m, samples, candidates, goal)
-        and has_least_count(result, m, samples, candidates, goal)
+      has_one_count(result.trials, result.mixes, m, samples, candidates, goal)
+        and has_least_count(result.trials, result.mixes, m, samples, candidates, goal)
     }
   }
 
@@ -35,18 +35,27 @@ pub fn run(samples: [System], candidates: [Candidate], goal: Goal) -> Findings {
   }
 
   claim result.factorizations <= samples.size * candidates.size
-  claim never uses lu.factor except [try_sample, run_fixed]
+  claim never uses lu.factor except [try_sample, try_together]
 
   mixes = all_mixes(candidates)
-  if goal.stop is :fixed { return run_fixed(samples, candidates, mixes, goal) }
-  tried = parallel.map(samples, sample => try_sample(sample, candidates, mixes, goal))
+  tried = match goal.stop {
+    :exact | :share(_) =>
+      parallel.map(samples, sample => try_sample(sample, candidates, mixes, goal))
+    :fixed => try_together(samples, candidates, mixes, goal)
+  }
+
   factorizations = tried.sum(each_one => each_one.factorizations)
   var trials = List<List<Trial>>()
   for each_one in take tried { trials.push(take each_one.trials) }
   Findings { mixes, trials, factorizations }
 }
 
+// One sample's trials, in the order of the mixes, and how many factorizations they shared.
 data TriedSample { trials: List<Trial>, factorizations: Int }
+
+fn TriedSample.new(prepared: [Prepared], take trials: List<Trial>) -> TriedSample {
+  TriedSample { trials, factorizations: prepared.sum(each_one => each_one.factorizations) }
+}
 
 // Factors the sample once in each format, however many mixes there are.
 fn try_sample(sample: System, candidates: [Candidate], mixes: [Mix], goal: Goal) -> TriedSample {
@@ -61,43 +70,44 @@ fn try_sample(sample: System, candidates: [Candidate], mixes: [Mix], goal: Goal)
   claim every each_trial in result.trials { each_trial.is_honest(sample, goal) }
 
   prepared = prepare_all(sample, candidates)
-  TriedSample {
-    trials: parallel.map(mixes, mix => trial.run(sample, prepared, mix, goal)),
-    factorizations: prepared.sum(each_one => each_one.factorizations),
-  }
+  TriedSample.new(prepared, parallel.map(mixes, mix => trial.run(sample, prepared, mix, goal)))
 }
 
 // A mix's count depends on all the samples, so this prepares them all before it tries any.
-fn run_fixed(
+fn try_together(
   samples: [System],
   candidates: [Candidate],
-  take mixes: List<Mix>,
+  mixes: [Mix],
   goal: Goal,
-) -> Findings {
+) -> List<TriedSample> {
   require goal.stop is :fixed
+  spec rows = result.map(each_one => each_one.trials)
   claim never uses lu.factor except [prepare_all]
-  claim result.factorizations <= samples.size * candidates.size
-  claim result.mixes == old mixes and result.trials.size == samples.size
-  claim every m in 0..result.mixes.size {
-    has_one_count(result, m, samples, candidates, goal)
-      and has_least_count(result, m, samples, candidates, goal)
+  claim result.size == samples.size
+  claim every each_one in result {
+    each_one.factorizations <= candidates.size and each_one.trials.size == mixes.size
+  }
+
+  claim every m in 0..mixes.size {
+    has_one_count(rows, mixes, m, samples, candidates, goal)
+      and has_least_count(rows, mixes, m, samples, candidates, goal)
   }
 
   claim every s, sample in samples {
-    every each_trial in result.trials[s] { each_trial.is_honest(sample, goal) }
+    every each_trial in result[s].trials { each_trial.is_honest(sample, goal) }
   }
 
   prepared = parallel.map(samples, sample => prepare_all(sample, candidates))
-  factorizations = prepared.sum(formats => formats.sum(each_one => each_one.factorizations))
   by_mix = parallel.map(mixes, mix => fixed.run(samples, prepared, mix, goal))
-  trials = List.filled_by(samples.size, s => by_mix.map(column => column[s]))
+  tried =
+    List.filled_by(samples.size, s => TriedSample.new(prepared[s], by_mix.map(column => column[s])))
 
   prove every m in 0..mixes.size {
-    (every row in trials { row[m].outcome is :solved })
+    (every row in tried.map(each_one => each_one.trials) { row[m].outcome is :solved })
       == every own in by_mix[m] { own.outcome is :solved }
   }
 
-  Findings { mixes, trials, factorizations }
+  tried
 }
 
 fn prepare_all(sample: System, candidates: [Candidate]) -> List<Prepared> {

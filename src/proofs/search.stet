@@ -28,42 +28,48 @@ fn prepared_or_none(sample: System, candidates: [Candidate]) -> List<Prepared>? 
 // Mix m's trials are as they would be alone, at one count. That's `max_corrections`, unless a count
 // solves them all.
 pub spec fn has_one_count(
-  found: Findings,
+  trials: [List<Trial>],
+  mixes: [Mix],
   m: Int,
   samples: [System],
   candidates: [Candidate],
   goal: Goal,
 ) -> Bool {
-  0 <= m < found.mixes.size and found.trials.size == samples.size and every s, sample in samples {
-    is_solved = every row in found.trials { row[m].outcome is :solved }
-    count = if is_solved { found.trials[0][m].corrections } else { goal.max_corrections }
-    alone = try_count(sample, candidates, found.mixes[m], goal, count)
-    count <= goal.max_corrections and (alone is none or alone == found.trials[s][m])
-  }
+  0 <= m < mixes.size
+    and trials.size == samples.size
+    and trials.all(row => row.size == mixes.size)
+    and every s, sample in samples {
+      is_solved = every row in trials { row[m].outcome is :solved }
+      count = if is_solved { trials[0][m].corrections } else { goal.max_corrections }
+      alone = try_count(sample, candidates, mixes[m], goal, count)
+      count <= goal.max_corrections and (alone is none or alone == trials[s][m])
+    }
 }
 
 // If any allowed count would solve every sample, then mix m did, with no more corrections or cost.
 pub spec fn has_least_count(
-  found: Findings,
+  trials: [List<Trial>],
+  mixes: [Mix],
   m: Int,
   samples: [System],
   candidates: [Candidate],
   goal: Goal,
 ) -> Bool {
-  0 <= m < found.mixes.size
-    and found.trials.size == samples.size
+  0 <= m < mixes.size
+    and trials.size == samples.size
+    and trials.all(row => row.size == mixes.size)
     and every count in 0..=goal.max_corrections {
       would_solve = every sample in samples {
-        try_count(sample, candidates, found.mixes[m], goal, count) is some(rival)
+        try_count(sample, candidates, mixes[m], goal, count) is some(rival)
           and rival.outcome is :solved
       }
 
       if would_solve {
         every s, sample in samples {
-          own = found.trials[s][m]
+          own = trials[s][m]
           own.outcome is :solved
             and own.corrections <= count
-            and try_count(sample, candidates, found.mixes[m], goal, count) is some(rival)
+            and try_count(sample, candidates, mixes[m], goal, count) is some(rival)
             and own.cost <= rival.cost
         }
       }
