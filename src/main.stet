@@ -2,12 +2,12 @@
 // the command line or the input, and 3 if its output was lost, or 141 if that's a closed pipe.
 import cli
 import io
-import system
 import ./exact { Tolerance }
+import ./input { read_study }
+import ./messages { BadInput, report_error }
 import ./number
 import ./report { Report }
 import ./search
-import ./study { Study }
 import ./trial { Goal, Stop }
 
 // Finds the cheapest mix of float formats that solves your sample systems of linear equations.
@@ -34,8 +34,6 @@ Options is cli.Cli {
   stop as "--stop RULE"
 }
 
-data BadInput { message: Text }
-
 fn read_goal(options: Options) -> Goal {
   written = number.parse(options.tolerance) catch problem {
     fail BadInput { message: "--tolerance {problem.message}" }
@@ -58,44 +56,6 @@ fn read_stop(rule: Str) -> Stop {
   :share(share)
 }
 
-fn read_study(files: [cli.File]) -> Study {
-  claim if succeeds {
-    every file in files { add_file(name: file.text(), path: file.path()) returned _ }
-  }
-
-  var study = Study.new()
-  if files.is_empty() { add_file(edit study, "standard input", none) }
-  for file in files { add_file(edit study, file.text(), file.path()) }
-  if study.candidates.is_empty() { fail BadInput { message: "the input has no `format` line" } }
-  if study.samples.is_empty() { fail BadInput { message: "the input has no `system`" } }
-  study
-}
-
-fn add_file(edit study: Study, name: Str, path: Path?) {
-  // A named file is accepted only if it gives a format or a system.
-  claim if succeeds and path is not none {
-    study.candidates.size > old study.candidates.size or study.samples.size > old study.samples.size
-  }
-
-  bytes = io.reader_or_stdin(path).read_all() catch e { fail BadInput { message: "{e}" } }
-  entries_before = study.entry_count()
-  study.add_file(bytes.utf8_lossy()) catch mistake {
-    fail BadInput { message: "{name}, line {mistake.line_number}: {mistake.message}" }
-  }
-
-  if path is not none and study.entry_count() == entries_before {
-    fail BadInput { message: "{name} has no `format` line and no `system`" }
-  }
-
-  if not bytes.is_empty() and not bytes.ends_with("\n") {
-    Log.line(diagnostic("{name} doesn't end with LF, so it may have been cut short"))
-  }
-}
-
-fn diagnostic(message: Str) -> LogLine { "cheapest-precision: {system.unquoted_line(message)}" }
-
-fn report_error(exit_code: u8, message: Str) -> u8 { io.report(exit_code, diagnostic(message)) }
-
 fn main() -> u8 {
   // No report is printed unless every file that was named has been accepted.
   claim never uses Stdout except [io.with_stdout, cli.read, cli.report]
@@ -107,13 +67,13 @@ fn main() -> u8 {
   claim before search.run(_, _, wanted) { wanted.max_corrections <= 100_000 }
 
   options = cli.read<Options>("cheapest-precision") catch e { return cli.report(e) }
-  (goal, input) = (read_goal(options), read_study(options.files)) catch e {
+  (goal, study) = (read_goal(options), read_study(options.files)) catch e {
     return report_error(2, e.message)
   }
 
-  findings = search.run(input.samples, input.candidates, goal)
-  cheapest = findings.cheapest(input.candidates)
-  report = Report.new(input, findings, goal.stop)
+  findings = search.run(study.samples, study.candidates, goal)
+  cheapest = findings.cheapest(study.candidates)
+  report = Report.new(study, findings, goal.stop)
   io.with_stdout(add => {
     if options.details { add("{report.details()}\n") }
     add(report.summary(cheapest))

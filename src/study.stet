@@ -32,10 +32,8 @@ table Setting | low: Int | high: Int {
 
 pub fn Study.new() -> Study { Study {} }
 
-pub fn Study.entry_count(self) -> Int { @candidates.size + @samples.size }
-
-// Adds the formats and the systems in one file.
-pub fn Study.add_file(edit self, text: Str) {
+// Adds the formats and the systems in one file's text.
+pub fn Study.add_text(edit self, text: Str) {
   var lines = List<Line>()
   for index, raw in text.trim_prefix("\u{feff}").lines() {
     (content, _) = raw.cut('#')

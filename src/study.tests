@@ -4,7 +4,7 @@ const half_line = "format half exponent=5 fraction=10 add=1 multiply=2 divide=3 
 
 fn read(text: Str) -> Study {
   var study = Study.new()
-  study.add_file(text)
+  study.add_text(text)
   study
 }
 
