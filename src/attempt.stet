@@ -29,7 +29,7 @@ pub fn Attempt.new(prepared: [Prepared], mix: Mix) -> Attempt {
   Attempt { simulated, answer, corrections: 0 }
 }
 
-pub fn Attempt.limit(edit self, share: Tolerance) -> Float { @simulated.limit(share) }
+pub fn Attempt.threshold(edit self, share: Tolerance) -> Float { @simulated.threshold(share) }
 
 pub fn Attempt.residual(edit self) -> List<Float> {
   @simulated.residual(@answer) catch breakdown { fail @broken_by(breakdown) }

@@ -7,19 +7,19 @@ import ./unit { Prices }
 pub spec data Rates { mix: Mix, factor: Prices, answer: Prices, residual: Prices }
 
 // Everything after the factorization, for n equations. A device that tests its residual also pays
-// for a limit, and for the residual of its last answer.
+// for a threshold, and for the residual of its last answer.
 pub spec fn Rates.refinement(self, n: Int, corrections: Int, is_testing: Bool) -> Int {
   @first_answer(n)
     + corrections * @correction(n)
     + @residuals(n, corrections + Int(is_testing))
-    + if is_testing { @limit() } else { 0 }
+    + if is_testing { @threshold() } else { 0 }
 }
 
 pub spec fn Rates.first_answer(self, n: Int) -> Int { n * @residual.convert + @solve(n) }
 
 pub spec fn Rates.correction(self, n: Int) -> Int { @solve(n) + n * @answer.add }
 
-pub spec fn Rates.limit(self) -> Int { @residual.convert + @residual.multiply }
+pub spec fn Rates.threshold(self) -> Int { @residual.convert + @residual.multiply }
 
 pub spec fn Rates.residuals(self, n: Int, count: Int) -> Int {
   is_loading = count > 0 and @mix.residual != @mix.factor

@@ -193,25 +193,30 @@ pub fn Device.first_answer(edit self) -> List<Float> {
 }
 
 // Returns the largest size that the device accepts in a residual, once it has a first answer.
-pub fn Device.limit(edit self, share: Tolerance) -> Float {
-  claim @total() == old @total() + @rates().limit()
+pub fn Device.threshold(edit self, share: Tolerance) -> Float {
+  claim @total() == old @total() + @rates().threshold()
   claim @residual_format.constants is some(constants)
-    and is_limit(result, old @residual_unit.format, share, constants)
+    and is_threshold(result, old @residual_unit.format, share, constants)
 
   claim before Format.round(_, _, _) { Format.round never failed }
   claim if succeeds { Format.round never failed }
 
   constants = @residual_format.constants else panic("the first answer came from these")
   @residual_unit.multiply(@residual_unit.load(share), float.largest_size(constants)) catch _ {
-    panic("a share rounds to at most 1, so the limit is no larger than a constant")
+    panic("a share rounds to at most 1, so the threshold is no larger than a constant")
   }
 }
 
 // The share, rounded to the format, times the largest size of a constant, and rounded again.
-spec fn is_limit(limit: Float, format: Format, share: Tolerance, constants: [Float]) -> Bool {
+spec fn is_threshold(
+  threshold: Float,
+  format: Format,
+  share: Tolerance,
+  constants: [Float],
+) -> Bool {
   constants.is_empty() or any largest in constants {
     size = largest.ticks().abs()
-    limit.ticks() == format.nearest(loading.nearest(format, share) * size, float.one())
+    threshold.ticks() == format.nearest(loading.nearest(format, share) * size, float.one())
       and every x in constants { x.ticks().abs() <= size }
   }
 }

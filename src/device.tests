@@ -81,28 +81,28 @@ test "a decimal is loaded with one rounding, and not by way of a double" {
   expect halves.matrix == [floats_of("2050")] and halves.constants == floats_of("65504")
 }
 
-fn limit_of(rows: Str, mix: Mix, share: Str) -> List<Float> {
+fn threshold_of(rows: Str, mix: Mix, share: Str) -> List<Float> {
   prepared = prepare_all(rows)
   var device = Device.new(prepared, mix)
-  [device.limit(number_of(share))]
+  [device.threshold(number_of(share))]
 }
 
-test "the limit is the rounded share times the largest size of a loaded constant" {
+test "the threshold is the rounded share times the largest size of a loaded constant" {
   // In halves, 0.1 is 1638 / 2^14 and 2049 is 2048.
-  expect limit_of("1 0 2047; 0 1 -2049", all_halves, "0.1") == floats_of("204.75")
-  expect limit_of("1 0 -5; 0 1 6", mix_of(:half, :half, :double), "0.25") == floats_of("1.5")
+  expect threshold_of("1 0 2047; 0 1 -2049", all_halves, "0.1") == floats_of("204.75")
+  expect threshold_of("1 0 -5; 0 1 6", mix_of(:half, :half, :double), "0.25") == floats_of("1.5")
 }
 
-test "a limit may underflow, but can't overflow" {
-  expect limit_of("1 60000", all_halves, "1e-8") == floats_of("0")
-  expect limit_of("1 65504", all_halves, "0.99999") == floats_of("65504")
+test "a threshold may underflow, but can't overflow" {
+  expect threshold_of("1 60000", all_halves, "1e-8") == floats_of("0")
+  expect threshold_of("1 65504", all_halves, "0.99999") == floats_of("65504")
 }
 
-test "the limit costs one convert and one multiply, in the residual's format" {
+test "the threshold costs one convert and one multiply, in the residual's format" {
   counted = each(Width.half, :single, :double)
   prepared = prepare_all("4 1 1; 1 3 2", counted)
   var device = Device.new(prepared, mix_of(:half, :single, :double))
   before = device.cost()
-  _ = device.limit(number_of("0.1"))
+  _ = device.threshold(number_of("0.1"))
   expect device.cost() - before == if counted == :double { 1_00_01_00 } else { 0 }
 }

@@ -81,9 +81,9 @@ pub fn System.accepts(self, answer: [Float], tolerance: Number) -> Bool {
   denominator = number.power_of_ten(tolerance.places + @largest_constant.places).to_integer()
   @equations.all(equation => {
     missed = residual(equation, answer, shift)
-    limit = allowed.mul(number.power_of_ten(missed.places).to_integer())
+    allowed_miss = allowed.mul(number.power_of_ten(missed.places).to_integer())
     proof compares_alike(missed, equation.places(), denominator.value(), allowed.value())
-    missed.digits.abs().mul(denominator).compare(limit) <= 0
+    missed.digits.abs().mul(denominator).compare(allowed_miss) <= 0
   })
 }
 

@@ -90,7 +90,7 @@ pub fn run(samples: [System], prepared: [List<Prepared>], mix: Mix, goal: Goal) 
   claim every s, own in result { own.cost >= prepared[s][mix.factor].factoring_cost }
   claim every s, own in result { own.has_paid(prepared[s], mix, :fixed) }
 
-  // All the trials are at one count, which is the limit unless it solves them all.
+  // All the trials are at one count, which is `max_corrections` unless a count solves them all.
   spec is_solved = every own in result { own.outcome is :solved }
   claim every own in result { own.corrections <= goal.max_corrections }
   claim every own in result {

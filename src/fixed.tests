@@ -44,7 +44,7 @@ test "a breakdown matters only within the count" {
   expect trials[0].answer == floats_of("-40000 40000") and trials[1].corrections == 3
 }
 
-test "a huge limit takes no time once every sample is solved, or every one has broken down" {
+test "a huge max_corrections takes no time once every sample is solved, or every one has broken down" {
   expect trials_of(["3 1"], half_with_doubles, "1e-9", 1 << 56)[0].corrections == 2
   expect trials_of(["0 1", "1e5 1"], all_halves, "0.1", 1 << 56).map(one => one.outcome)
     == [:broke_down(:zero_pivot), :broke_down(:overflow(:input))]

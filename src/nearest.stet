@@ -35,9 +35,10 @@ pub spec fn Format.nearest_scaled(self, value: Int, exponent: Int) -> Int {
 }
 
 // Whether a result of `nearest` is beyond the format's largest float.
-pub spec fn Format.overflows(self, rounded: Int) -> Bool { rounded.abs() >= @limit() }
+pub spec fn Format.overflows(self, rounded: Int) -> Bool { rounded.abs() >= @overflow_point() }
 
-spec fn Format.limit(self) -> Int { two_to(@bias() + 1 + tick_bits) }
+// The power of two just above the format's largest float.
+spec fn Format.overflow_point(self) -> Int { two_to(@bias() + 1 + tick_bits) }
 
 spec fn Format.bias(self) -> Int { (1 << (@exponent_bits - 1)) - 1 }
 

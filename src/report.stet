@@ -103,14 +103,14 @@ pub fn Report.details(self) -> Text {
     "sample", "factor", "answer", "residual", "cost", "corrections", "misses by", "outcome",
   ])
   for s, sample in @study.samples {
-    for m, attempt in @findings.trials[s] {
+    for m, each_trial in @findings.trials[s] {
       var row = List<Text>()
       row.push(sample.name)
       row.append(@names(@findings.mixes[m]))
-      row.push("{attempt.cost}".with_commas())
-      row.push("{attempt.corrections}")
-      row.push(if attempt.answer is some(answer) { residual_text(sample, answer) } else { "-" })
-      row.push(outcome_text(attempt.outcome))
+      row.push("{each_trial.cost}".with_commas())
+      row.push("{each_trial.corrections}")
+      row.push(if each_trial.answer is some(answer) { residual_text(sample, answer) } else { "-" })
+      row.push(outcome_text(each_trial.outcome))
       rows.push(row)
     }
   }

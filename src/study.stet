@@ -117,7 +117,8 @@ fn read_settings(line: Line) -> Map<Setting, Int> {
   settings
 }
 
-// A price has no default, since a forgotten one would change the recommendation unnoticed.
+// Every setting but `fused` has to be given, since a default for a forgotten one would change the
+// recommendation unnoticed. Leaving out `fused` says that the format has no such instruction.
 fn required(line: Line, settings: Map<Setting, Int>, setting: Setting) -> Int {
   settings.get(setting) else fail line.mistake("the format needs a value for {setting.name}")
 }

@@ -1,4 +1,4 @@
-// One combination's attempt at one system: it corrects the answer until the stopping rule accepts
+// One combination's trial on one system: it corrects the answer until the stopping rule accepts
 // it, or until it's clear that it won't.
 import ./attempt { Attempt, breaks_down_rightly }
 import ./device { Breakdown, Device, Mix, Prepared }
@@ -40,12 +40,12 @@ pub spec fn Trial.is_honest(self, system: System, goal: Goal) -> Bool {
   }
 }
 
-// The device's latest residual is this answer's, and was or wasn't all within its limit.
+// The device's latest residual is this answer's, and was or wasn't all within its threshold.
 spec fn has_tested(answer: [Float], is_within: Bool) -> Bool {
-  last Device.limit returned limit
+  last Device.threshold returned threshold
     and last Device.residual(_, from) returned residual
     and from == answer
-    and is_within == every x in residual { x.ticks().abs() <= limit.ticks().abs() }
+    and is_within == every x in residual { x.ticks().abs() <= threshold.ticks().abs() }
 }
 
 // Unless it broke down, its cost is the price of the factorization and of each step after it.
@@ -85,14 +85,15 @@ pub fn run(system: System, prepared: [Prepared], mix: Mix, goal: Goal) -> Trial 
     if goal.stop is :exact { not system.is_solved_by(from, goal.tolerance) }
   }
 
-  // With a share, the device stops exactly when its last answer's residual is within its one limit.
+  // With a share, the device stops exactly when its last answer's residual is within its one
+  // threshold.
   claim if goal.stop is :share(_) {
-    Device.limit.calls.size == Int(result.answer is not none)
+    Device.threshold.calls.size == Int(result.answer is not none)
       and (result.outcome is :solved | :stopped_too_soon)
         == (result.answer is some(x) and has_tested(x, true))
   }
 
-  claim before Device.limit(_, share) { goal.stop == :share(share) }
+  claim before Device.threshold(_, share) { goal.stop == :share(share) }
   claim before Device.corrected(_, from, _) {
     if goal.stop is :share(_) { has_tested(from, false) }
   }
@@ -155,13 +156,13 @@ fn refine_to_share(
   share: Tolerance,
 ) -> Trial {
   var current = Attempt.new(prepared, mix), earlier = Answers()
-  limit = current.limit(share)
+  threshold = current.threshold(share)
   loop {
-    invariant current.is_paid_up(prepared, mix, current.simulated.rates().limit())
+    invariant current.is_paid_up(prepared, mix, current.simulated.rates().threshold())
       and is_on_track(current, earlier, prepared, mix, goal)
 
     residual = current.residual()
-    if residual.all(x => x.is_within(limit)) { break }
+    if residual.all(x => x.is_within(threshold)) { break }
     if stall_of(current, earlier, goal) is some(stall) { return current.ended(:stalled(stall)) }
     earlier.add(current.correct(residual))
   }

@@ -64,8 +64,8 @@ test "constants of zero are solved by zeros" {
   expect trial_of("2 1 0; 1 3 0", all_halves, "0") is Trial { outcome: :solved, corrections: 0, .. }
 }
 
-// A solve costs 1, the limit 1, a residual 2, and adding a correction 1.
-test "with a share, the device pays for its limit and for each answer's residual once" {
+// A solve costs 1, the threshold 1, a residual 2, and adding a correction 1.
+test "with a share, the device pays for its threshold and for each answer's residual once" {
   expect trial_with_share("3 1", half_with_doubles, "1e-3", "1e-3")
     is Trial { outcome: :solved, corrections: 0, cost: 4, .. }
   expect trial_with_share("3 1", half_with_doubles, "1e-9", "1e-9")
@@ -84,7 +84,7 @@ test "a rounded residual of zero stops the device, even at a share of 0" {
   expect trial_with_share("2 1 0; 1 3 0", all_halves, "0", "0").outcome == :solved
 }
 
-test "a residual that equals the limit stops the device, whatever their signs" {
+test "a residual that equals the threshold stops the device, whatever their signs" {
   // The first answer misses by 2^-12.
   rows = each("3 1", "3 -1", "-3 1")
   expect trial_with_share(rows, half_with_doubles, "0.000244140625", "0.1").corrections == 0

@@ -152,10 +152,10 @@ class Trial:
         return "solved" if self.miss() <= tolerance else "stalled: out of corrections"
 
     def refine_to_share(self, tolerance, max_corrections, share):
-        self.stage = "limit"  # The program has no such overflow, so one would be a mismatch.
+        self.stage = "threshold"  # The program has no such overflow, so one would be a mismatch.
         [rounded] = self.convert(self.wide, [share])
-        limit = self.run(self.wide, "multiply", rounded * max(map(abs, self.wide_constants)))
-        while max(map(abs, residual := self.residual())) > limit:
+        threshold = self.run(self.wide, "multiply", rounded * max(map(abs, self.wide_constants)))
+        while max(map(abs, residual := self.residual())) > threshold:
             if stall := self.stall(max_corrections):
                 return stall
             self.correct(residual)

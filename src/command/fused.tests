@@ -161,7 +161,7 @@ test "with fixed, one format may fuse for free while another doesn't fuse" with 
   })
 }
 
-test "with a share, the residual is fused and the limit is still a multiply" with scenarios {
+test "with a share, the residual is fused and the threshold is still a multiply" with scenarios {
   input = "{fused(half, 30)}{fused(single, 170)}{frame}"
   expected = """
     sample  factor  answer  residual   cost  corrections  misses by  outcome

@@ -213,7 +213,7 @@ test "a fixed count goes on past one that spoils a passing answer" with scenario
   })
 }
 
-test "if no fixed count solves every sample, the trials are shown at the limit" with scenarios {
+test "if no fixed count solves every sample, the trials are shown at -n" with scenarios {
   input = """
     {half}
     system swings

@@ -72,7 +72,7 @@ spec fn fields_of_nearest(format: Format, n: Int, d: Int, is_negative: Bool) -> 
 }
 
 proof fn nearest_has_fields(format: Format, n: Int, d: Int, is_negative: Bool) {
-  require n >= 0, d > 0, format.nearest_magnitude(n, d) < format.limit()
+  require n >= 0, d > 0, format.nearest_magnitude(n, d) < format.overflow_point()
 
   spec own = fields_of_nearest(format, n, d, is_negative)
   spec magnitude = format.nearest_magnitude(n, d)
@@ -83,8 +83,8 @@ proof fn nearest_has_fields(format: Format, n: Int, d: Int, is_negative: Bool) {
   steps_are_bounded(format, n, d)
   power_doubles(f - 1)
   powers_multiply(f, k)
-  limit_bits = format.bias() + 1 + tick_bits
-  if limit_bits <= f + k { powers_grow(limit_bits, f + k) }
+  overflow_bits = format.bias() + 1 + tick_bits
+  if overflow_bits <= f + k { powers_grow(overflow_bits, f + k) }
 }
 
 proof fn magnitude_overflows(format: Format, n: Int, d: Int) {
@@ -92,14 +92,14 @@ proof fn magnitude_overflows(format: Format, n: Int, d: Int) {
 
   spec top_k = format.bias() - format.fraction_bits + tick_bits
   spec leading = two_to(format.fraction_bits)
-  claim (format.nearest_magnitude(n, d) >= format.limit())
+  claim (format.nearest_magnitude(n, d) >= format.overflow_point())
     == (2 * n >= (4 * leading - 1) * two_to(top_k) * d)
 
   (k, f, steps) = (format.step_bits(n / d), format.fraction_bits, format.steps(n, d))
   steps_are_bounded(format, n, d)
   powers_multiply(f, top_k)
   power_doubles(f + top_k)
-  prove format.limit() == 2 * leading * two_to(top_k)
+  prove format.overflow_point() == 2 * leading * two_to(top_k)
   top_step = d * two_to(top_k)
   prove top_step >= 1
   prove (4 * leading - 1) * two_to(top_k) * d == 4 * (leading * top_step) - top_step

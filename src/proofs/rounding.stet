@@ -157,7 +157,7 @@ proof fn rounded_is_packed(format: Format, rounded: Int, power: Int) {
 
   spec carry = Int(rounded == 1 << 63)
   spec magnitude = rounded * two_to(power - 62 + tick_bits)
-  claim (magnitude >= format.limit()) == (power + carry > format.bias())
+  claim (magnitude >= format.overflow_point()) == (power + carry > format.bias())
   claim magnitude == (rounded / 1024 - (carry << 52)) * two_to(power + carry - 52 + tick_bits)
 
   low = power - 62 + tick_bits
