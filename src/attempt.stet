@@ -1,7 +1,6 @@
 // The steps that a trial takes under any rule for stopping. trial.stet and fixed.stet choose which
 // step comes next.
-import ./device { Breakdown, Device, Mix, Prepared }
-import ./exact { Tolerance }
+import ./device { Breakdown, Device, Mix, Prepared, Share }
 import ./float { Float, Format }
 import ./trial { Outcome, Trial }
 
@@ -29,7 +28,7 @@ pub fn Attempt.new(prepared: [Prepared], mix: Mix) -> Attempt {
   Attempt { simulated, answer, corrections: 0 }
 }
 
-pub fn Attempt.threshold(edit self, share: Tolerance) -> Float { @simulated.threshold(share) }
+pub fn Attempt.threshold(edit self, share: Share) -> Float { @simulated.threshold(share) }
 
 pub fn Attempt.residual(edit self) -> List<Float> {
   @simulated.residual(@answer) catch breakdown { fail @broken_by(breakdown) }

@@ -1,6 +1,8 @@
 // A proof can't add up the calls that a parallel loop makes, so they're counted here. This has a
 // file of its own, since a `tested claim` slows down every test beside it.
-import ./fixtures { candidate_of, double, flat_prices, half, number_of, single, system_of }
+import ./fixtures {
+  candidate_of, double, flat_prices, half, number_of, share_of, single, system_of,
+}
 import ./lu
 import ./search
 import ./trial { Goal, Stop }
@@ -16,6 +18,6 @@ fn factorizations_of_awkward_samples(stop: Stop) -> Int {
 }
 
 test "a factorization that fails is counted, and a matrix that doesn't load isn't" {
-  expect factorizations_of_awkward_samples(each(:exact, :fixed, :share(number_of("1e-9"))))
+  expect factorizations_of_awkward_samples(each(:exact, :fixed, :share(share_of("1e-9"))))
     == 4 * 3 + 2
 }

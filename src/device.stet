@@ -1,14 +1,19 @@
 // What the device does with one system: it factors, solves, measures the residual and corrects.
 // It never sees an exact residual, and has no say in whether an answer is good.
 import ./costs { Rates }
-import ./exact { System, Tolerance }
+import ./exact { System }
 import ./float { Float, Format, Overflow }
 import ./loading { is_loaded, is_matrix_loaded, load, load_matrix }
 import ./lu { Factors, Matrix, ZeroPivot }
+import ./number { Number }
 import ./unit { Candidate, Cost, Unit }
 
 // A combination of precisions. Each field is a position in the list of candidates.
 pub data Mix { factor: Size, answer: Size, residual: Size }
+
+// The part of its largest constant that the device accepts in its own rounded residual. It has its
+// own type so that it can't be swapped with the Tolerance, which judges the exact residual.
+pub data Share { value: Number } where number.is_proper_fraction(value)
 
 // Why the device couldn't produce another answer.
 pub type Breakdown = zero_pivot | overflow(Stage)
@@ -193,7 +198,7 @@ pub fn Device.first_answer(edit self) -> List<Float> {
 }
 
 // Returns the largest size that the device accepts in a residual, once it has a first answer.
-pub fn Device.threshold(edit self, share: Tolerance) -> Float {
+pub fn Device.threshold(edit self, share: Share) -> Float {
   claim @total() == old @total() + @rates().threshold()
   claim @residual_format.constants is some(constants)
     and is_threshold(result, old @residual_unit.format, share, constants)
@@ -202,21 +207,16 @@ pub fn Device.threshold(edit self, share: Tolerance) -> Float {
   claim if succeeds { Format.round never failed }
 
   constants = @residual_format.constants else panic("the first answer came from these")
-  @residual_unit.multiply(@residual_unit.load(share), float.largest_size(constants)) catch _ {
+  @residual_unit.multiply(@residual_unit.load(share.value), float.largest_size(constants)) catch _ {
     panic("a share rounds to at most 1, so the threshold is no larger than a constant")
   }
 }
 
 // The share, rounded to the format, times the largest size of a constant, and rounded again.
-spec fn is_threshold(
-  threshold: Float,
-  format: Format,
-  share: Tolerance,
-  constants: [Float],
-) -> Bool {
+spec fn is_threshold(threshold: Float, format: Format, share: Share, constants: [Float]) -> Bool {
   constants.is_empty() or any largest in constants {
     size = largest.ticks().abs()
-    threshold.ticks() == format.nearest(loading.nearest(format, share) * size, float.one())
+    threshold.ticks() == format.nearest(loading.nearest(format, share.value) * size, float.one())
       and every x in constants { x.ticks().abs() <= size }
   }
 }

@@ -1,6 +1,6 @@
 import ./fixtures {
-  Width, all_halves, counting, flat_prices, floats_of, half_with_doubles, mix_of, number_of,
-  prepare_each, system_of,
+  Width, all_halves, counting, flat_prices, floats_of, half_with_doubles, mix_of, prepare_each,
+  share_of, system_of,
 }
 
 // Only the `counted` format costs anything.
@@ -84,7 +84,7 @@ test "a decimal is loaded with one rounding, and not by way of a double" {
 fn threshold_of(rows: Str, mix: Mix, share: Str) -> List<Float> {
   prepared = prepare_all(rows)
   var device = Device.new(prepared, mix)
-  [device.threshold(number_of(share))]
+  [device.threshold(share_of(share))]
 }
 
 test "the threshold is the rounded share times the largest size of a loaded constant" {
@@ -103,6 +103,6 @@ test "the threshold costs one convert and one multiply, in the residual's format
   prepared = prepare_all("4 1 1; 1 3 2", counted)
   var device = Device.new(prepared, mix_of(:half, :single, :double))
   before = device.cost()
-  _ = device.threshold(number_of("0.1"))
+  _ = device.threshold(share_of("0.1"))
   expect device.cost() - before == if counted == :double { 1_00_01_00 } else { 0 }
 }

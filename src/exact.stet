@@ -19,8 +19,7 @@ pub type System {
   claim every equation in @equations { equation.constant.is_within(@largest_constant) }
 
 // A tolerance of 1 or more would accept an answer of all zeros.
-pub type Tolerance = Number
-  where not it.digits.negative and it.digits.magnitude.compare(number.power_of_ten(it.places)) < 0
+pub type Tolerance = Number where number.is_proper_fraction(it)
 
 pub fn is_square(equations: [Equation]) -> Bool {
   equations.size > 0 and equations.all(equation => equation.coefficients.size == equations.size)

@@ -1,5 +1,5 @@
 // The formats, prices, mixes and small systems that several modules' tests use.
-import ./device { Mix, Prepared }
+import ./device { Mix, Prepared, Share }
 import ./exact { Equation, System }
 import ./float { Float, Format }
 import ./number { Number }
@@ -44,6 +44,8 @@ pub const half_with_doubles = mix_of(:half, :double, :double)
 pub fn number_of(text: Str) -> Number {
   number.parse(text) catch _ { panic("it's a number") }
 }
+
+pub fn share_of(text: Str) -> Share { Share { value: number_of(text) } }
 
 // Reads rows such as "2 1 3; 1 3 4", each of which ends with its constant.
 pub fn system_of(rows: Str) -> System {

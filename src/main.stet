@@ -2,6 +2,7 @@
 // the command line or the input, and 3 if its output was lost, or 141 if that's a closed pipe.
 import cli
 import io
+import ./device { Share }
 import ./exact { Tolerance }
 import ./input { read_study }
 import ./messages { BadInput, report_error }
@@ -51,9 +52,11 @@ fn read_stop(rule: Str) -> Stop {
     fail BadInput { message: "--stop takes exact, fixed or a share, and this {problem.message}" }
   }
 
-  share = Tolerance.of(written)
-    else fail BadInput { message: "--stop takes a share that's at least 0 and below 1" }
-  :share(share)
+  if not number.is_proper_fraction(written) {
+    fail BadInput { message: "--stop takes a share that's at least 0 and below 1" }
+  }
+
+  :share(Share { value: written })
 }
 
 fn main() -> u8 {

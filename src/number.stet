@@ -37,6 +37,11 @@ pub fn power_of_ten(n: Size) -> Nat {
   if n <= 19 { Nat.from_u64(u64(10).pow(n)) } else { Nat.from_u64(10).pow(n) }
 }
 
+// Whether it's at least 0 and below 1.
+pub fn is_proper_fraction(x: Number) -> Bool {
+  not x.digits.negative and x.digits.magnitude.compare(power_of_ten(x.places)) < 0
+}
+
 // Returns the number times 10^places, which has to be enough to make it whole.
 fn Number.scaled(self, places: Size) -> Integer {
   require places >= @places

@@ -1,7 +1,7 @@
 // One combination's trial on one system: it corrects the answer until the stopping rule accepts
 // it, or until it's clear that it won't.
 import ./attempt { Attempt, breaks_down_rightly }
-import ./device { Breakdown, Device, Mix, Prepared }
+import ./device { Breakdown, Device, Mix, Prepared, Share }
 import ./exact { System, Tolerance }
 import ./float { Float, Format }
 import ./lu
@@ -9,9 +9,9 @@ import ./unit { Cost, Unit }
 
 // When the device stops correcting. Under every rule, the exact check judges the answer.
 pub type Stop =
-  | exact             // at the first answer that passes that check, which no real device could run
-  | fixed             // after the same count of corrections on every sample, which fixed.stet finds
-  | share(Tolerance)  // once its own residual is within this share of its largest constant
+  | exact         // at the first answer that passes that check, which no real device could run
+  | fixed         // after the same count of corrections on every sample, which fixed.stet finds
+  | share(Share)  // once its own residual is within this share of its largest constant
 
 pub data Goal { tolerance: Tolerance, max_corrections: Size, stop: Stop = :exact }
 
@@ -153,7 +153,7 @@ fn refine_to_share(
   prepared: [Prepared],
   mix: Mix,
   goal: Goal,
-  share: Tolerance,
+  share: Share,
 ) -> Trial {
   var current = Attempt.new(prepared, mix), earlier = Answers()
   threshold = current.threshold(share)

@@ -1,5 +1,6 @@
 import ./fixtures {
-  all_halves, flat_prices, floats_of, half_with_doubles, mix_of, number_of, prepare_each, system_of,
+  all_halves, flat_prices, floats_of, half_with_doubles, mix_of, number_of, prepare_each, share_of,
+  system_of,
 }
 
 fn trial_of(rows: Str, mix: Mix, tolerance: Str, max_corrections: Size = 20) -> Trial {
@@ -13,7 +14,7 @@ fn trial_with_share(
   tolerance: Str,
   max_corrections: Size = 20,
 ) -> Trial {
-  stop = Stop.share(number_of(share))
+  stop = Stop.share(share_of(share))
   trial_with_goal(rows, mix, Goal { tolerance: number_of(tolerance), max_corrections, stop })
 }
 
