@@ -83,6 +83,8 @@ pub inline fn Format.add(self, a: Float, b: Float) -> Float {
   // After a shift of 62, only the sign and the sticky bit are left, so a longer one is the same.
   gap = min(large.exponent - small.exponent, 62)
   widened = small.significand * 512
+
+  // This is `shift_sticky` in 64 bits. Calling that, which has 128, slows a large study by a tenth.
   sticky = Int(widened & ((1 << gap) - 1) != 0)
   narrowed = (widened >> gap) | sticky
   proof shift_is_sticky(widened, gap)
@@ -104,8 +106,8 @@ pub inline fn Format.multiply(self, a: Float, b: Float) -> Float {
   claim never panics
 
   product = i128(a.significand) * b.significand
-  sticky = Int(product & ((1 << 44) - 1) != 0)
-  narrowed = Int(product >> 44) | sticky
+  narrowed = Int(shift_sticky(product, 44))
+  proof power_is_shift(44)
   proof product_rounds_alike(self, a, b, narrowed)
   @round(narrowed, a.exponent + b.exponent + 44)
 }
