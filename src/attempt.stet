@@ -42,11 +42,12 @@ pub fn Attempt.correct(edit self, residual: [Float]) -> List<Float> {
 }
 
 fn Attempt.broken_by(self, breakdown: Breakdown) -> BrokeDown {
-  BrokeDown { trial: @ended(:broke_down(breakdown)) }
+  BrokeDown { trial: (copy self).ended(:broke_down(breakdown)) }
 }
 
-pub fn Attempt.ended(self, outcome: Outcome) -> Trial {
-  Trial { outcome, answer: @answer, corrections: @corrections, cost: @simulated.cost() }
+pub fn Attempt.ended(take self, outcome: Outcome) -> Trial {
+  cost = @simulated.cost()
+  Trial { outcome, answer: take @answer, corrections: @corrections, cost }
 }
 
 // It has paid for the factorization, its first answer, each correction and its residual, and

@@ -76,8 +76,10 @@ fn Progress.judged(self, system: System, tolerance: Tolerance) -> Trial {
 
   match self {
     :broke_down(broken) => broken.trial
-    :running(current) if @passes(system, tolerance) => current.ended(:solved)
-    :running(current) => current.ended(:stalled(:out_of_corrections))
+    :running(current) => {
+      is_passing = @passes(system, tolerance)
+      (copy current).ended(if is_passing { :solved } else { :stalled(:out_of_corrections) })
+    }
   }
 }
 

@@ -53,10 +53,6 @@ pub fn run(samples: [System], candidates: [Candidate], goal: Goal) -> Findings {
 // One sample's trials, in the order of the mixes, and how many factorizations they shared.
 data TriedSample { trials: List<Trial>, factorizations: Int }
 
-fn TriedSample.new(prepared: [Prepared], take trials: List<Trial>) -> TriedSample {
-  TriedSample { trials, factorizations: prepared.sum(each_one => each_one.factorizations) }
-}
-
 // Factors the sample once in each format, however many mixes there are.
 fn try_sample(sample: System, candidates: [Candidate], mixes: [Mix], goal: Goal) -> TriedSample {
   claim prepare_all.calls.size <= 1
@@ -70,7 +66,10 @@ fn try_sample(sample: System, candidates: [Candidate], mixes: [Mix], goal: Goal)
   claim every each_trial in result.trials { each_trial.is_honest(sample, goal) }
 
   prepared = prepare_all(sample, candidates)
-  TriedSample.new(prepared, parallel.map(mixes, mix => trial.run(sample, prepared, mix, goal)))
+  TriedSample {
+    trials: parallel.map(mixes, mix => trial.run(sample, prepared, mix, goal)),
+    factorizations: count_factorizations(prepared),
+  }
 }
 
 // A mix's count depends on all the samples, so this prepares them all before it tries any.
@@ -98,9 +97,14 @@ fn try_together(
   }
 
   prepared = parallel.map(samples, sample => prepare_all(sample, candidates))
+
+  // Counting first lets the factors be freed before the trials are copied into rows.
+  counts = prepared.map(formats => count_factorizations(formats))
   by_mix = parallel.map(mixes, mix => fixed.run(samples, prepared, mix, goal))
-  tried =
-    List.filled_by(samples.size, s => TriedSample.new(prepared[s], by_mix.map(column => column[s])))
+  tried = List.filled_by(samples.size, s => TriedSample {
+    trials: by_mix.map(column => column[s]),
+    factorizations: counts[s],
+  })
 
   prove every m in 0..mixes.size {
     (every row in tried.map(each_one => each_one.trials) { row[m].outcome is :solved })
@@ -114,4 +118,8 @@ fn prepare_all(sample: System, candidates: [Candidate]) -> List<Prepared> {
   claim never uses lu.factor except [device.prepare]
 
   parallel.map(candidates, candidate => device.prepare(sample, candidate))
+}
+
+fn count_factorizations(prepared: [Prepared]) -> Int {
+  prepared.sum(each_one => each_one.factorizations)
 }
