@@ -189,10 +189,11 @@ they start from the numbers that were read, and stop before the report is printe
 - **An empty file can't go unnoticed.** No report is printed unless every file that you named added a
   format or a system. That's checked on every run.
 
-The rest is only tested. Above all, it's only tested that the simulation runs the steps in "What the
-device does" on the right numbers, with the right pivots, and after the factorization in the right
-formats. So it isn't proved that your device would reach the same answer, or would fail where a trial
-does. These are also only tested:
+`stet prove --list-claims` lists the claims behind these, and some finer ones.
+
+It's only tested that the simulation runs the steps in "What the device does" on the right numbers,
+with the right pivots, and after the factorization in the right formats. So it isn't proved that your
+device would reach the same answer, or would fail where a trial does. These are also only tested:
 
 - Your files and options are read rightly, and the report's words and figures match the trials.
 - A repeated answer is noticed, and stopping there loses nothing.
