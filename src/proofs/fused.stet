@@ -64,8 +64,9 @@ proof fn sum_stands_for_terms(large: Term, small: Term, narrowed: Int) {
     prove narrowed.abs() <= 1 << 105
   }
 
-  // The larger term ends in zeros, so adding it keeps the sticky bit.
   top = large.significand * 16 * two_to(gap) + widened
+
+  // The larger term ends in zeros, so adding it keeps the sticky bit.
   prove is_sticky(bits, top, two_to(gap))
   powers_multiply(4, low)
   powers_multiply(4, gap + low)
